@@ -1,0 +1,56 @@
+// How the ball moves. Distances are in the picture's units, and speeds are in units a second.
+import ./vector { Vector }
+import ./world
+
+// The game moves in equal ticks, so a throw takes the same path on every screen.
+pub const ticks_a_second = 240
+pub const radius = 13.0
+
+const tick_seconds = 1.0 / F64(ticks_a_second)
+const gravity = 560.0
+
+// A slower knock than this doesn't bounce, so that the ball can settle and roll.
+const least_bounce = 35.0
+const wall_springiness = 0.7
+
+pub data Ball { position: Vector, velocity: Vector = Vector {} }
+
+// Whether the whole ball is between the walls, under the roof and out of the water.
+pub fn Ball.is_in_bounds(self) -> Bool {
+  radius <= @position.x <= world.width - radius and radius <= @position.y <= world.height - radius
+}
+
+pub fn Ball.fall(edit self) {
+  @velocity.y -= gravity * tick_seconds
+  @position += @velocity * tick_seconds
+}
+
+// Bounces off a surface that faces along `normal`, keeping a share `springiness` of the speed at
+// which it met that surface. Returns that speed, which is 0 if the ball was already leaving.
+pub fn Ball.rebound(edit self, normal: Vector, springiness: F64) -> F64 {
+  approach = -@velocity.dot(normal)
+  if approach <= 0.0 { return 0.0 }
+  kept = if approach < least_bounce { 0.0 } else { springiness }
+  @velocity += normal * (approach * (1.0 + kept))
+  approach
+}
+
+// Bounces off the walls and the roof, which both worlds share. Returns the speed of the knock.
+pub fn Ball.keep_in_bounds(edit self) -> F64 {
+  claim @is_in_bounds()
+
+  inside = Vector {
+    x: between(@position.x, radius, world.width - radius),
+    y: between(@position.y, radius, world.height - radius),
+  }
+
+  if @is_in_bounds() { return 0.0 }
+  knock = @rebound((inside - @position).unit(), wall_springiness)
+  @position = inside
+  knock
+}
+
+// Unlike `clamp`, this gives a number in the range even for NaN.
+fn between(number: F64, low: F64, high: F64) -> F64 {
+  if number > high { high } else if number >= low { number } else { low }
+}
