@@ -1,0 +1,68 @@
+// Where the pool is calm, and where a splash has blurred it.
+//
+// A blur covers a band of the reflection from top to bottom. `Water.blurs` lists those bands for
+// the picture, and `Water.is_calm` answers the stones from the same list.
+import ./ball { ticks_a_second }
+
+// How far a splash spreads to each side, and how long it lasts.
+pub const splash_reach = 190.0
+pub const splash_ticks = ticks_a_second * 9 / 4
+
+// A splash spreads faster than the ball flies, and draws in slowly enough to give warning.
+const spreading_ticks = ticks_a_second / 6
+const settling_ticks = ticks_a_second * 3 / 4
+
+// A wake is wider than the ball by more than it can move in a tick.
+const wake_reach = 34.0
+const wake_ticks = ticks_a_second / 5
+
+pub data Band { left: F64, right: F64 }
+
+pub fn Band.covers(self, x: F64) -> Bool { @left <= x <= @right }
+
+pub type Age = Int where 0 <= it < splash_ticks
+pub data Splash { x: F64, age: Age = 0 }
+
+pub fn Splash.band(self) -> Band {
+  spread = F64(@age + 1) / F64(spreading_ticks)
+  unsettled = F64(splash_ticks - @age) / F64(settling_ticks)
+  band_around(@x, splash_reach * min(1.0, min(spread, unsettled)))
+}
+
+// The narrow blur that follows a ball for as long as it's inside a reflected stone.
+data Wake { x: F64, ticks_left: Int }
+
+fn Wake.band(self) -> Band {
+  band_around(@x, wake_reach * F64(@ticks_left) / F64(wake_ticks))
+}
+
+fn band_around(x: F64, reach: F64) -> Band { Band { left: x - reach, right: x + reach } }
+
+pub type Water { pub readonly splashes: List<Splash> = [], wake: Wake? = none }
+
+pub fn Water.new() -> Water { Water {} }
+
+pub fn Water.blurs(self) -> List<Band> {
+  var bands = @splashes.map(splash => splash.band())
+  if @wake is some(wake) { bands.push(wake.band()) }
+  bands
+}
+
+pub fn Water.is_calm(self, x: F64) -> Bool { not @blurs().any(band => band.covers(x)) }
+
+pub fn Water.splash(edit self, x: F64) { @splashes.push(Splash { x }) }
+
+pub fn Water.stir(edit self, x: F64) { @wake = Wake { x, ticks_left: wake_ticks } }
+
+// Lets one tick pass.
+pub fn Water.settle(edit self) {
+  @splashes =
+    @splashes.filter_map(splash => Splash { x: splash.x, age: try Age.of(splash.age + 1) })
+  if @wake is some(wake) {
+    @wake = if wake.ticks_left > 1 {
+      Wake { ..wake, ticks_left: wake.ticks_left - 1 }
+    } else {
+      none
+    }
+  }
+}
