@@ -1,0 +1,87 @@
+// The obstacles, and the rule that says when one of them acts.
+import ./ball { Ball, radius }
+import ./shape { Shape }
+import ./vector { Vector, at }
+import ./water { Water }
+import ./world { World }
+
+pub table Kind | springiness: F64 {
+  pillar       | 0.78
+  slab         | 0.5
+  gong         | 0.98
+}
+
+pub data Stone { world: World, kind: Kind, shape: Shape }
+
+const pillar_width = 40.0
+const slab_thickness = 20.0
+
+pub fn block(world: World, kind: Kind, low: Vector, high: Vector) -> Stone {
+  Stone { world, kind, shape: :polygon([low, at(high.x, low.y), high, at(low.x, high.y)]) }
+}
+
+pub fn pillar(world: World, x: F64, bottom: F64, top: F64) -> Stone {
+  block(world, :pillar, at(x - pillar_width / 2.0, bottom), at(x + pillar_width / 2.0, top))
+}
+
+// A slab whose upper face runs between these two points.
+pub fn ramp(world: World, left: Vector, right: Vector) -> Stone {
+  along = (right - left).unit()
+  under = at(along.y, -along.x) * slab_thickness
+  Stone { world, kind: :slab, shape: :polygon([left + under, right + under, right, left]) }
+}
+
+pub fn gong(world: World, center: Vector, size: F64) -> Stone {
+  Stone { world, kind: :gong, shape: :disc(center, size) }
+}
+
+// A stone turned the ball. `speed` is how hard they met.
+pub data Hit { stone: Stone, point: Vector, speed: F64 }
+
+// Bounces the ball off this stone, if it touches a part that's solid.
+fn Stone.deflect(self, edit ball: Ball, water: Water) -> Hit? {
+  spec touch = @shape.contact((old ball).position, radius)
+
+  // A real stone always acts, and a reflected one acts exactly where the water is calm.
+  claim (result is not none)
+    == (touch is some(contact) and (@world == :courtyard or water.is_calm(contact.point.x)))
+  claim if result is some(hit) {
+    identical(hit.stone, self) and touch is some(contact) and identical(hit.point, contact.point)
+  }
+
+  claim if result is none { identical(ball, old ball) }
+
+  contact = try @shape.contact(ball.position, radius)
+  if @world == :reflection and not water.is_calm(contact.point.x) { return none }
+  ball.position += contact.normal * contact.depth
+  Hit { stone: self, point: contact.point, speed: ball.rebound(contact.normal, @kind.springiness) }
+}
+
+// Whether this hit was on a real stone, or on a reflected one outside every blur that's drawn.
+pub spec fn is_in_plain_sight(hit: Hit, water: Water) -> Bool {
+  hit.stone.world == :courtyard or every band in water.blurs() { not band.covers(hit.point.x) }
+}
+
+// Bounces the ball off the stones of both worlds.
+pub fn deflect(edit ball: Ball, stones: [Stone], water: Water) -> List<Hit> {
+  claim every hit in result { is_in_plain_sight(hit, water) }
+
+  // No stone moves the ball without owning up to it.
+  claim if result.is_empty() { identical(ball, old ball) }
+
+  var hits = List<Hit>()
+  for stone in stones {
+    if stone.deflect(edit ball, water) is some(hit) { hits.push(hit) }
+  }
+
+  hits
+}
+
+// Whether the ball is on its way through a reflected stone that a blur has opened.
+pub fn is_passing_through(ball: Ball, stones: [Stone], water: Water) -> Bool {
+  stones.any(stone => {
+    if stone.world == :courtyard { return false }
+    stone.shape.contact(ball.position, radius) is some(contact)
+      and not water.is_calm(contact.point.x)
+  })
+}
