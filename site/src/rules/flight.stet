@@ -1,0 +1,85 @@
+// One throw, from the lion's paw until the ball sinks or comes to rest.
+import ./aim { Aim }
+import ./ball { Ball, radius, ticks_a_second }
+import ./prize { Prize }
+import ./stone { Hit, Stone, is_in_plain_sight }
+import ./vector { Vector }
+import ./water { Water }
+
+pub const longest_ticks = 15 * ticks_a_second
+
+// A ball that's slower than this for a while has come to rest.
+const resting_speed = 40.0
+const resting_ticks = ticks_a_second * 3 / 2
+
+// The ball skips if it meets the water hard enough, and at a slope of no more than this.
+const steepest_skip = 1.15
+const softest_skip = 170.0
+
+// What happened in a tick, for the page to show and play.
+pub type Event =
+  | hit(Hit)
+  | hit_wall(point: Vector, speed: F64)
+  | skipped(x: F64)
+  | sank(x: F64)
+  | dripped(x: F64)
+  | dropped_pebble(x: F64)
+  | collected(Prize)
+
+// Whether every stone that acted was a real one, or a reflected one outside every blur.
+pub spec fn are_fair(events: [Event], water: Water) -> Bool {
+  every event in events {
+    if event is :hit(hit) { is_in_plain_sight(hit, water) }
+  }
+}
+
+pub type Flight {
+  pub readonly ball: Ball,
+  pub readonly ticks: Int = 0,
+  pub readonly has_sunk: Bool = false,
+  slow_ticks: Int = 0,
+}
+  claim @ball.is_in_bounds()
+
+pub fn Flight.new(aim: Aim) -> Flight { Flight { ball: aim.launch() } }
+
+pub fn Flight.is_over(self) -> Bool {
+  @has_sunk or @slow_ticks >= resting_ticks or @ticks >= longest_ticks
+}
+
+// Lets one tick pass. The stones come after all that changes the water, so that they go by the
+// water that's then drawn.
+pub fn Flight.advance(edit self, stones: [Stone], edit water: Water) -> List<Event> {
+  claim are_fair(result, water)
+
+  var ball = @ball, events = List<Event>()
+  ball.fall()
+  if ball.position.y <= radius and ball.velocity.y < 0.0 {
+    water.splash(ball.position.x)
+    @has_sunk = not skip(edit ball)
+    events.push(if @has_sunk { :sank(ball.position.x) } else { :skipped(ball.position.x) })
+  }
+
+  // The water can't settle over a ball that's inside a reflected stone, so none is ever trapped.
+  if stone.is_passing_through(ball, stones, water) { water.stir(ball.position.x) }
+  for hit in stone.deflect(edit ball, stones, water) { events.push(:hit(hit)) }
+
+  knock = ball.keep_in_bounds()
+  if knock > 0.0 and not @has_sunk { events.push(:hit_wall(ball.position, knock)) }
+
+  @ticks += 1
+  @slow_ticks = if ball.velocity.length() < resting_speed { @slow_ticks + 1 } else { 0 }
+  @ball = ball
+  events
+}
+
+// The two balls have met at the surface. Returns whether they part again.
+fn skip(edit ball: Ball) -> Bool {
+  if not (softest_skip <= -ball.velocity.y <= ball.velocity.x.abs() * steepest_skip) {
+    return false
+  }
+
+  ball.position.y = radius
+  ball.velocity = Vector { x: ball.velocity.x * 0.88, y: -ball.velocity.y * 0.8 }
+  true
+}

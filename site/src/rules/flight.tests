@@ -1,0 +1,59 @@
+import ./vector { at }
+
+// Flies to the end, and gives the flight and all that happened.
+fn fly(aim: Aim, stones: [Stone]) -> (Flight, List<Event>) {
+  var flight = Flight(aim), water = Water(), events = List<Event>()
+  while not flight.is_over() {
+    water.settle()
+    events.append(flight.advance(stones, edit water))
+  }
+
+  (flight, events)
+}
+
+fn hits_in(events: [Event]) -> Int { events.count(event => event is :hit(_)) }
+
+test "a steep throw sinks where it lands" {
+  // It's thrown level at 180 a second, and takes 0.652 seconds to fall 119 units.
+  (flight, events) = fly(Aim { angle: 0, power: 20 }, [])
+  [:sank(x)] = events else panic("the ball should only sink")
+  expect x.is_near(313.3, 1.0) and flight.has_sunk
+}
+
+test "a flat throw skips, each time less far, until it sinks" {
+  (_, events) = fly(Aim { angle: 0, power: 40 }, [])
+  [:skipped(first), :skipped(second), :skipped(third), .., :sank(_)] =
+    events else panic("the ball should skip three times")
+  expect first.is_near(430.7, 1.5)
+  expect third - second < second - first
+}
+
+test "a reflected pillar turns the ball just as a real one would" {
+  aim = Aim { angle: 30, power: 60 }
+  (by_real, _) = fly(aim, [stone.pillar(:courtyard, 600.0, 0.0, 380.0)])
+  (by_reflected, events) = fly(aim, [stone.pillar(:reflection, 600.0, 0.0, 380.0)])
+  expect hits_in(events) == 1 and by_reflected.ball.position.x < 500.0
+  expect by_reflected.ball == by_real.ball
+}
+
+test "a skip just before a reflected pillar takes the ball through it" {
+  aim = Aim { angle: 0, power: 40 }
+  (unhindered, _) = fly(aim, [])
+  (flight, events) = fly(aim, [stone.pillar(:reflection, 560.0, 0.0, 380.0)])
+  expect hits_in(events) == 0 and flight.ball == unhindered.ball
+}
+
+test "a ball that has entered a reflected stone comes out, even beyond the splash" {
+  // The skip at 431 blurs the water only as far as 621.
+  aim = Aim { angle: 0, power: 40 }
+  (unhindered, _) = fly(aim, [])
+  (flight, events) = fly(aim, [stone.block(:reflection, :slab, at(560.0, 0.0), at(750.0, 380.0))])
+  expect hits_in(events) == 0 and flight.ball == unhindered.ball
+}
+
+test "a ball comes to rest in midair, on a reflected slab" {
+  slab = stone.block(:reflection, :slab, at(100.0, 60.0), at(500.0, 80.0))
+  (flight, _) = fly(Aim { angle: 85, power: 20 }, [slab])
+  expect not flight.has_sunk and flight.ticks < 4 * ticks_a_second
+  expect flight.ball.position.y.is_near(93.0, 0.1)
+}
