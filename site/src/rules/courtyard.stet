@@ -1,0 +1,27 @@
+// What a level is made of.
+import ./aim { Aim }
+import ./ball { ticks_a_second }
+import ./prize { Prize }
+import ./stone { Stone }
+import ./vector { at }
+import ./world { World }
+
+// A spout in the roof lets fall a drop, which lands this often.
+pub const drip_ticks = 4 * ticks_a_second
+
+// One throw that collects every prize. It's made `delay` ticks after a drop lands, and a pebble is
+// dropped under the ball at each tick of its flight that's in `pebbles`.
+pub data Solution { aim: Aim = Aim {}, delay: Int = 0, pebbles: List<Int> = [] }
+
+pub data Courtyard {
+  name: Text,
+  lesson: Text,
+  stones: List<Stone>,
+  prizes: List<Prize>,
+  spouts: List<F64> = [],
+  pebbles_a_throw: Size = 0,
+  solution: Solution = Solution {},
+}
+
+// The lion lies on this in both worlds.
+pub fn ledge(world: World) -> Stone { stone.block(world, :slab, at(-40.0, 0.0), at(160.0, 70.0)) }

@@ -1,0 +1,122 @@
+// One go at a courtyard, from the first throw until its last prize is collected.
+import ./aim { Aim, paw }
+import ./ball { Ball, ticks_a_second }
+import ./courtyard { Courtyard, drip_ticks, ledge }
+import ./flight { Event, Flight, are_fair }
+import ./prize { Prize, Prizes }
+import ./stone { Stone }
+import ./water { Water }
+
+// The pause before the ball is back. It keeps a late tap for a pebble from starting a throw.
+pub const returning_ticks = ticks_a_second * 3 / 5
+
+pub type Phase = ready | flying(Flight) | returning(Flight, ticks_left: Int)
+
+pub type Round {
+  pub readonly courtyard: Courtyard,
+  pub readonly prizes: Prizes,
+  pub readonly water: Water = Water(),
+  pub readonly phase: Phase = :ready,
+  pub readonly throws: Int = 0,
+  pub readonly pebbles: Size,
+  pub readonly ticks: Int = 0,
+  // The courtyard's own stones, and the lion's ledge.
+  solids: List<Stone>,
+}
+  claim @prizes.all == @courtyard.prizes
+
+pub fn Round.new(courtyard: Courtyard) -> Round {
+  Round {
+    courtyard,
+    prizes: Prizes(courtyard.prizes),
+    pebbles: courtyard.pebbles_a_throw,
+    solids: courtyard.stones + [ledge(:courtyard)],
+  }
+}
+
+// The one ball, of which each world shows a picture.
+pub fn Round.ball(self) -> Ball {
+  claim result.is_in_bounds()
+
+  match @phase {
+    :ready => Ball { position: paw }
+    :flying(flight) | :returning(flight, _) => flight.ball
+  }
+}
+
+pub fn Round.is_won(self) -> Bool { @prizes.waiting.is_empty() }
+pub fn Round.can_throw(self) -> Bool { @phase is :ready and not @is_won() }
+pub fn Round.is_flying(self) -> Bool { @phase is :flying(_) }
+
+pub fn Round.throw(edit self, aim: Aim) -> Bool {
+  claim result == (old self).can_throw()
+  claim if result { @throws == old @throws + 1 } else { identical(self, old self) }
+  claim identical(@prizes, old @prizes)
+
+  if not @can_throw() { return false }
+  @phase = :flying(Flight(aim))
+  @throws += 1
+  true
+}
+
+// Ends the throw early. What it has collected is kept.
+pub fn Round.call_back(edit self) {
+  claim identical(@prizes, old @prizes)
+
+  if @phase is :flying(flight) { @phase = :returning(flight, returning_ticks) }
+}
+
+// Splashes the water at `x`, if the ball is flying and this throw has a pebble left.
+pub fn Round.drop_pebble(edit self, x: F64) -> Bool {
+  claim result == ((old self).is_flying() and old @pebbles > 0)
+  claim if result { @pebbles == old @pebbles - 1 } else { identical(self, old self) }
+  claim identical(@prizes, old @prizes)
+
+  if not @is_flying() or @pebbles == 0 { return false }
+  @pebbles -= 1
+  @water.splash(x)
+  true
+}
+
+// Lets one tick pass, and returns what happened in it.
+pub fn Round.tick(edit self) -> List<Event> {
+  claim are_fair(result, @water)
+
+  // A prize is collected just when a flying ball of its own world is on it, and then stays so.
+  claim if (old self).is_flying() {
+    @prizes.collected
+      == old @prizes.collected
+        + (old @prizes.waiting).filter(prize => prize.is_touched_by(prize.world, @ball()))
+  } else {
+    identical(@prizes, old @prizes)
+  }
+
+  var events = List<Event>()
+  @ticks += 1
+  @water.settle()
+  if @ticks % drip_ticks == 0 {
+    for x in @courtyard.spouts {
+      @water.splash(x)
+      events.push(:dripped(x))
+    }
+  }
+
+  match @phase {
+    :ready => {}
+    :flying(flight) => events.append(@fly(flight))
+    :returning(flight, ticks_left) if ticks_left > 1 => @phase = :returning(flight, ticks_left - 1)
+    :returning(_, _) => {
+      @phase = :ready
+      @pebbles = @courtyard.pebbles_a_throw
+    }
+  }
+
+  events
+}
+
+fn Round.fly(edit self, take flight: Flight) -> List<Event> {
+  var events = flight.advance(@solids, edit @water)
+  for prize in @prizes.collect(flight.ball) { events.push(:collected(prize)) }
+  @phase = if flight.is_over() { :returning(flight, returning_ticks) } else { :flying(flight) }
+  events
+}
