@@ -1,5 +1,6 @@
 // The canvas, and the loop that draws it.
 import browser
+import ./game
 import ./picture/backdrop { Backdrop }
 import ./picture/scene
 import ./rules/world { height, width }
@@ -27,9 +28,9 @@ fn animate(canvas: HTMLCanvasElement) {
     painted_for = @sharpness
     canvas.width = (width * @sharpness).round()
     canvas.height = (2.0 * height * @sharpness).round()
-    backdrop = Backdrop(1, @sharpness)
+    backdrop = Backdrop(game.round.courtyard, @sharpness)
     while @sharpness == painted_for {
-      scene.draw(pen, backdrop)
+      scene.draw(pen, backdrop, game.round)
       _ = await Window.next_frame()
     }
   }

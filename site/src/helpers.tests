@@ -1,0 +1,27 @@
+// Helpers for page tests, which speak of the picture in its own units.
+import test_tabs { BrowserTab, TestColor, css }
+
+// The screen's pixels from the canvas's corner to a place in the picture, whose y is the height
+// above the waterline.
+fn pixels_to(tab: BrowserTab, x: F64, y: F64) -> (F64, F64) {
+  scale = tab.bounding_box(css("canvas")).width / 1200.0
+  (x * scale, (380.0 - y) * scale)
+}
+
+pub fn color_at(tab: BrowserTab, x: F64, y: F64) -> TestColor {
+  (across, down) = pixels_to(tab, x, y)
+  tab.color_at(css("canvas"), across, down)
+}
+
+fn shows(tab: BrowserTab, x: F64, y: F64, color: (Int, Int, Int)) -> Bool {
+  seen = color_at(tab, x, y)
+  (seen.r - color.0).abs() + (seen.g - color.1).abs() + (seen.b - color.2).abs() < 24
+}
+
+pub fn shows_ball(tab: BrowserTab, x: F64, y: F64) -> Bool { shows(tab, x, y, (227, 52, 47)) }
+pub fn shows_sun(tab: BrowserTab, x: F64, y: F64) -> Bool { shows(tab, x, y, (255, 194, 31)) }
+
+// This looks at the thick of the crescent.
+pub fn shows_moon(tab: BrowserTab, x: F64, y: F64) -> Bool {
+  shows(tab, x - 13.0, y + 5.0, (244, 248, 255))
+}

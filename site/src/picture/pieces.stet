@@ -1,0 +1,60 @@
+// Draws the ball and the prizes.
+import browser
+import math { tau }
+import ../rules/ball { radius }
+import ../rules/prize { Prize }
+import ../rules/vector { Vector }
+import ../rules/world { World }
+import ./pen { Pen, disc, fill_path, glow, isolated, placed, ring, stroke_path }
+
+const ball_color = "#e3342f"
+const sun_color = "#ffc21f"
+const moon_color = "#f4f8ff"
+
+// The ball is the one thing that the pool reflects faithfully.
+pub fn draw_ball(pen: Pen, position: Vector) {
+  placed(pen, position, () => {
+    glow(pen, Vector {}, radius * 2.4, "#ff7a5c", 0.45)
+    disc(pen, Vector {}, radius, ball_color)
+    isolated(pen, () => {
+      // It turns as though it had rolled here.
+      pen.rotate(-position.x / radius / 3.0)
+      stroke_path(pen, "M-7 10Q-1 0-7-10M7 10Q1 0 7-10", 2.2, "#fff3d6")
+    })
+
+    ring(pen, Vector {}, radius - 0.5, 1.5, "#6b1512")
+  })
+}
+
+pub fn draw_prize(pen: Pen, prize: Prize, seconds: F64) {
+  placed(pen, prize.world.show(prize.position()), () => {
+    draw_emblem(pen, prize.world, seconds + F64(prize.x))
+  })
+}
+
+// A sun or a moon, at the origin.
+pub fn draw_emblem(pen: Pen, world: World, seconds: F64) {
+  match world {
+    :courtyard => draw_sun(pen, seconds)
+    :reflection => draw_moon(pen, seconds)
+  }
+}
+
+fn draw_sun(pen: Pen, seconds: F64) {
+  glow(pen, Vector {}, 44.0, "#ffffff", 0.95)
+  pen.rotate(seconds * 0.5)
+  for _ in 0..10 {
+    pen.rotate(tau / 10.0)
+    fill_path(pen, "M-4.5 10L0 22L4.5 10Z", "#e2670f")
+  }
+
+  disc(pen, Vector {}, 12.0, sun_color)
+  ring(pen, Vector {}, 12.0, 1.8, "#b84a08")
+}
+
+fn draw_moon(pen: Pen, seconds: F64) {
+  glow(pen, Vector {}, 44.0, "#a9ccff", 0.55 + 0.15 * (seconds * 2.0).sin())
+  pen.rotate(0.25 * seconds.sin() - 0.4)
+  fill_path(pen, "M10 16A19 19 0 1 1 10-16A16.2 16.2 0 1 0 10 16Z", moon_color)
+  fill_path(pen, "M7 7L8.8 1.8L14 0L8.8-1.8L7-7L5.2-1.8L0 0L5.2 1.8Z", moon_color)
+}
