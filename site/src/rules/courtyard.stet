@@ -9,7 +9,7 @@ import ./world { World }
 // A spout in the roof lets fall a drop, which lands this often.
 pub const drip_ticks = 4 * ticks_a_second
 
-// One throw that collects every prize. It's made `delay` ticks after a drop lands, and a pebble is
+// One throw that collects every prize. It's made `delay` ticks into the round, and a pebble is
 // dropped under the ball at each tick of its flight that's in `pebbles`.
 pub data Solution { aim: Aim = Aim {}, delay: Int = 0, pebbles: List<Int> = [] }
 

@@ -1,0 +1,64 @@
+import ./ball { radius }
+import ./flight { longest_ticks }
+import ./rehearsal { rehearse }
+import ./round { Round }
+
+test "one throw clears each courtyard" {
+  for courtyard in all {
+    expect (courtyard.name, rehearse(courtyard, courtyard.solution).is_won)
+      == (courtyard.name, true)
+  }
+}
+
+test "a solution's pebbles may each be a twelfth of a second early or late" {
+  for courtyard in all {
+    for error in [-20, 20] {
+      sloppy = Solution {
+        ..courtyard.solution,
+        pebbles: courtyard.solution.pebbles.map(tick => tick + error),
+      }
+
+      expect (courtyard.name, rehearse(courtyard, sloppy).is_won) == (courtyard.name, true)
+    }
+  }
+}
+
+test "a solution fails without its pebbles, or without waiting for the drip" {
+  for courtyard in all.filter(it => it.pebbles_a_throw > 0 or not it.spouts.is_empty()) {
+    expect not rehearse(courtyard, Solution { aim: courtyard.solution.aim }).is_won
+  }
+}
+
+test "no prize is buried in a stone, and no two courtyards share a name" {
+  expect Set.of(all.map(courtyard => courtyard.name)).size == all.size
+  for courtyard in all {
+    for prize in courtyard.prizes {
+      expect courtyard.stones.all(stone => stone.shape.contact(prize.position(), radius) is none)
+    }
+  }
+}
+
+type Place = Int where 0 <= it < 12
+data Pebble { tick: u8, across: u8 }
+
+// A harm that the rule for one stone can't rule out: that a fast or squeezed ball ends up in one.
+test "a throw ends, and its center is never in a real stone or in a reflected one that's calm" (
+  place: Place,
+  aim: Aim,
+  pebble: Pebble,
+) {
+  var round = Round(all[place])
+  expect round.throw(aim)
+  for tick in 0..longest_ticks {
+    if tick == Int(pebble.tick) * 2 { _ = round.drop_pebble(F64(pebble.across) * 4.7) }
+    _ = round.tick()
+    if not round.is_flying() { return }
+    center = round.ball().position
+    for stone in round.courtyard.stones {
+      if stone.world == :reflection and not round.water.is_calm(center.x) { continue }
+      expect stone.shape.contact(center, 1.0) is none
+    }
+  }
+
+  panic("the throw didn't end")
+}
