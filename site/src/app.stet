@@ -1,8 +1,10 @@
+import ./bars { BottomBar, TopBar }
 import ./stage { Stage }
 
 view Page() {
   <main class="dark">
-    <header><h1>"The Ball in the Well"</h1></header>
+    <TopBar/>
     <div class="stage"><div class="frame"><Stage/></div></div>
+    <BottomBar/>
   </main>
 }

@@ -1,9 +1,9 @@
 // Helpers for page tests, which speak of the picture in its own units.
-import test_tabs { BrowserTab, TestColor, css }
+import test_tabs { BrowserTab, TestColor, css, open_tab, wait }
 
 // The screen's pixels from the canvas's corner to a place in the picture, whose y is the height
 // above the waterline.
-fn pixels_to(tab: BrowserTab, x: F64, y: F64) -> (F64, F64) {
+pub fn pixels_to(tab: BrowserTab, x: F64, y: F64) -> (F64, F64) {
   scale = tab.bounding_box(css("canvas")).width / 1200.0
   (x * scale, (380.0 - y) * scale)
 }
@@ -24,4 +24,26 @@ pub fn shows_sun(tab: BrowserTab, x: F64, y: F64) -> Bool { shows(tab, x, y, (25
 // This looks at the thick of the crescent.
 pub fn shows_moon(tab: BrowserTab, x: F64, y: F64) -> Bool {
   shows(tab, x - 13.0, y + 5.0, (244, 248, 255))
+}
+
+pub fn point_at(tab: BrowserTab, x: F64, y: F64) {
+  (across, down) = pixels_to(tab, x, y)
+  tab.point_at(css("canvas"), across, down)
+}
+
+pub fn tally(tab: BrowserTab) -> List<Text> { tab.texts(css(".tally li")) }
+pub fn readings(tab: BrowserTab) -> List<Text> { tab.texts(css(".reading")) }
+
+pub fn throw(tab: BrowserTab, angle: Int, power: Int) {
+  tab.type("Angle", "{angle}")
+  tab.type("Power", "{power}")
+  tab.click("Throw")
+}
+
+// Opens the page with few frames a second, which makes a long throw quick to test.
+pub fn open_game() -> BrowserTab {
+  tab = open_tab("/")
+  tab.set_frame_rate(12)
+  wait(200ms)
+  tab
 }

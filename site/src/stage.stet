@@ -1,8 +1,10 @@
-// The canvas, and the loop that draws it.
+// The canvas, the loop that draws it, and the pointer.
 import browser
 import ./game
 import ./picture/backdrop { Backdrop }
-import ./picture/scene
+import ./picture/scene { Scene }
+import ./rules/aim { Aim }
+import ./rules/vector { Vector }
 import ./rules/world { height, width }
 
 // The number of the canvas's pixels in a unit of the picture. It goes by tenths, so that both of
@@ -30,10 +32,20 @@ fn animate(canvas: HTMLCanvasElement) {
     canvas.height = (2.0 * height * @sharpness).round()
     backdrop = Backdrop(game.round.courtyard, @sharpness)
     while @sharpness == painted_for {
-      scene.draw(pen, backdrop, game.round)
+      draw(pen, backdrop)
       _ = await Window.next_frame()
     }
   }
+}
+
+fn draw(pen: CanvasRenderingContext2D, backdrop: Backdrop) {
+  aim: Aim? = if game.is_calling_off { none } else { game.shown_aim }
+  Scene { round: game.round, aim, trail: game.trail }.draw(pen, backdrop)
+}
+
+fn point_of(event: PointerEvent) -> Vector {
+  scale = width / event.width
+  Vector { x: event.x * scale, y: height - event.y * scale }
 }
 
 pub view Stage() {
@@ -41,5 +53,9 @@ pub view Stage() {
     role="img"
     aria-label="A courtyard above a pool"
     on.mount={await animate(element)}
+    on.pointerdown={if event.button == 0 { game.press(event.id, point_of(event)) }}
+    on.pointermove={game.drag(event.id, point_of(event))}
+    on.pointerup={game.release(event.id)}
+    on.pointercancel={game.let_go()}
   ></canvas>
 }

@@ -1,14 +1,21 @@
 // Puts a frame of the picture together.
 import browser
-import ../rules/ball { ticks_a_second }
+import ../rules/aim { Aim }
+import ../rules/ball { radius, ticks_a_second }
+import ../rules/rehearsal { glimpse }
 import ../rules/round { Round, returning_ticks }
+import ../rules/vector { Vector }
 import ../rules/world { World, height, width }
 import ./backdrop { Backdrop }
 import ./lion { Pose }
+import ./paths
 import ./pen { Pen, box, in_world }
 import ./pieces
 
-pub fn draw(pen: Pen, backdrop: Backdrop, round: Round) {
+// All that a frame shows. There's no `aim` while a throw is being called off.
+pub data Scene { round: read Round, aim: Aim?, trail: [Vector] }
+
+pub fn Scene.draw(self, pen: Pen, backdrop: Backdrop) {
   sharpness = F64(pen.canvas.width) / width
   pen.set_transform(sharpness, 0, 0, -sharpness, 0, height * sharpness)
   pen.line_cap = :round
@@ -17,16 +24,44 @@ pub fn draw(pen: Pen, backdrop: Backdrop, round: Round) {
   for world in World.all {
     in_world(pen, world, () => {
       backdrop.draw(pen, world)
-      lion.draw(pen, world, lion_pose(round))
+      lion.draw(pen, world, lion_pose(@round))
     })
   }
 
-  for prize in round.prizes.waiting { pieces.draw_prize(pen, prize, seconds_into(round)) }
+  @draw_paths(pen)
+  for prize in @round.prizes.waiting { pieces.draw_prize(pen, prize, seconds_into(@round)) }
+  for world in World.all { in_world(pen, world, () => draw_ball(pen, @round)) }
+  box(pen, 0.0, -1.0, width, 2.0, "#e8fbff")
+}
+
+fn Scene.draw_paths(self, pen: Pen) {
+  aim = if @round.can_throw() { @aim } else { none }
+  ahead = aim.map(it => glimpse(@round, it)) else []
   for world in World.all {
-    in_world(pen, world, () => pieces.draw_ball(pen, round.ball().position))
+    in_world(pen, world, () => {
+      paths.draw_trail(pen, world, @trail)
+      if @round.is_flying() { paths.draw_streak(pen, @trail) }
+      paths.draw_glimpse(pen, world, ahead, @round.ticks)
+    })
   }
 
-  box(pen, 0.0, -1.0, width, 2.0, "#e8fbff")
+  if aim is some(it) { paths.draw_handle(pen, it) }
+}
+
+// A ball that has sunk slips into its own reflection, and any other fades where it is.
+fn draw_ball(pen: Pen, round: Round) {
+  var position = round.ball().position
+  if round.phase is :returning(flight, ticks_left) {
+    gone = min(3.0 * F64(returning_ticks - ticks_left) / F64(returning_ticks), 1.0)
+    pen.global_alpha = 1.0 - gone
+    if flight.has_sunk { position.y -= gone * 2.0 * radius }
+  }
+
+  // Neither ball, nor its glow, ever shows in the other's world.
+  pen.begin_path()
+  pen.rect(0, 0, width, height)
+  pen.clip()
+  pieces.draw_ball(pen, position)
 }
 
 fn seconds_into(round: Round) -> F64 { F64(round.ticks) / F64(ticks_a_second) }

@@ -1,4 +1,6 @@
 // Throws that are played out on a copy of the round, to see where they'd go.
+import ./aim { Aim }
+import ./ball { ticks_a_second }
 import ./courtyard { Courtyard, Solution }
 import ./flight { Event }
 import ./round { Round }
@@ -21,4 +23,22 @@ pub fn rehearse(courtyard: Courtyard, throw: Solution) -> Rehearsal {
 
   rehearsal.is_won = round.is_won()
   rehearsal
+}
+
+const longest_glimpse = ticks_a_second * 6 / 5
+const glimpse_past_a_bounce = ticks_a_second / 4
+
+// The start of the path that this aim would take if it were thrown now. It goes only a little past
+// the first bounce, and leaves the rest to the player.
+pub fn glimpse(round: Round, aim: Aim) -> List<Vector> {
+  var trial = copy round, path = List<Vector>(), length = longest_glimpse
+  if not trial.throw(aim) { return path }
+  while trial.is_flying() and path.size < length {
+    path.push(trial.ball().position)
+    if trial.tick().any(event => event is :hit(_) | :hit_wall(_, _) | :skipped(_)) {
+      length = min(length, path.size + glimpse_past_a_bounce)
+    }
+  }
+
+  path
 }

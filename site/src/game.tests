@@ -1,0 +1,65 @@
+import test_tabs { css, wait }
+import ./helpers { open_game, pixels_to, point_at, readings, tally }
+
+with test_tabs
+
+const untouched: List<Text> = ["0/2 suns", "0/1 moons", "0 throws"]
+
+test "a drag shows its aim, and letting go throws" {
+  tab = open_game()
+  point_at(tab, 196.0, 132.0)
+  tab.pointer_down()
+  point_at(tab, 356.0, 252.0)
+  expect readings(tab) == ["37°", "50%"] and tally(tab) == untouched
+  tab.pointer_up()
+  expect tally(tab)[2] == "1 throw" and tab.is_visible("Call back")
+  wait(5s)
+  expect readings(tab) == ["37°", "50%"] and tab.is_visible("Throw")
+}
+
+test "a drag that goes back to the ball is called off, and leaves the aim as it was" {
+  tab = open_game()
+  point_at(tab, 356.0, 252.0)
+  tab.pointer_down()
+  point_at(tab, 200.0, 130.0)
+  tab.pointer_up()
+  expect tally(tab) == untouched and readings(tab) == ["30°", "45%"]
+}
+
+test "a second finger neither aims nor throws, and an interrupted touch throws nothing" {
+  tab = open_game()
+  (x, y) = pixels_to(tab, 356.0, 252.0)
+  tab.finger_down(css("canvas"), x, y)
+  tab.finger_down(css("canvas"), x + 300.0, y, finger: 2)
+  tab.finger_move(css("canvas"), x + 300.0, y + 50.0, finger: 2)
+  tab.finger_up(finger: 2)
+  expect readings(tab) == ["37°", "50%"] and tally(tab) == untouched
+  tab.cancel_touch()
+  expect readings(tab) == ["30°", "45%"] and tally(tab) == untouched
+}
+
+test "a click while the ball is away doesn't throw or change the aim" {
+  tab = open_game()
+  tab.click("Throw")
+  tab.click(css("canvas"))
+  wait(5s)
+  expect tally(tab)[2] == "1 throw" and readings(tab) == ["30°", "45%"]
+}
+
+test "a prize is counted for its own world, and only once" {
+  tab = open_game()
+  for throws in ["1 throw", "2 throws"] {
+    helpers.throw(tab, 55, 55)
+    wait(4s)
+    expect tally(tab) == ["1/2 suns", "0/1 moons", throws]
+  }
+}
+
+test "a ball that's called back collects nothing, and is soon ready again" {
+  tab = open_game()
+  helpers.throw(tab, 42, 68)
+  tab.click("Call back")
+  wait(1s)
+  tab.click("Throw")
+  expect tally(tab) == ["0/2 suns", "0/1 moons", "2 throws"]
+}

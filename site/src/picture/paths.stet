@@ -1,0 +1,43 @@
+// Draws where the ball is going, and where it has been.
+import browser
+import ../rules/aim { Aim, paw }
+import ../rules/vector { Vector }
+import ../rules/world { World }
+import ./pen { Pen, disc, faded, line, ring }
+
+table ink(world: World) -> Str {
+  :courtyard  => "#7a1f14"
+  :reflection => "#ffd9c9"
+}
+
+// The dots march forward, and fade where the glimpse ends.
+pub fn draw_glimpse(pen: Pen, world: World, path: [Vector], ticks: Int) {
+  for i in ticks / 6 % 10..path.size by 10 {
+    strength = min(F64(path.size - i) / 50.0, 0.9)
+    disc(pen, path[i], 3.0, faded(ink(world), strength))
+  }
+}
+
+// The place that the pointer would have to be, to make this throw.
+pub fn draw_handle(pen: Pen, aim: Aim) {
+  line(pen, paw, aim.target(), 1.5, faded(ink(:courtyard), 0.3))
+  disc(pen, aim.target(), 9.0, "#ffffffaa")
+  ring(pen, aim.target(), 9.0, 2.0, ink(:courtyard))
+}
+
+// The latest throw stays as a faint line, to aim the next one by.
+pub fn draw_trail(pen: Pen, world: World, trail: [Vector]) {
+  pen.begin_path()
+  for i in 0..trail.size by 2 { pen.line_to(trail[i].x, trail[i].y) }
+  pen.line_width = 1.5
+  pen.stroke_style = faded(ink(world), 0.25)
+  pen.stroke()
+}
+
+// A comet's tail, over the last moments of the trail.
+pub fn draw_streak(pen: Pen, trail: [Vector]) {
+  recent = trail[max(trail.size - 40, 0)..]
+  for i, position in recent {
+    disc(pen, position, 11.0 * F64(i) / F64(recent.size), "#ff7a5c14")
+  }
+}
