@@ -51,6 +51,7 @@ canvas {
 }
 
 h1 {
+  margin: 0;
   color: var(--gold);
   font-size: 1.45rem;
   font-weight: 500;
@@ -79,7 +80,7 @@ h1 {
 
 .sliders { display: grid; gap: 0.15rem; font-size: 0.85rem }
 
-.sliders label {
+.sliders > div {
   display: grid;
   grid-template-columns: 2.8rem minmax(5rem, 1fr) 2.6rem;
   align-items: center;
@@ -87,5 +88,50 @@ h1 {
   color: var(--muted-foreground);
 }
 
+.sliders input { height: 1.4rem; min-height: 0; margin: 0 }
 .reading { color: var(--foreground); font-variant-numeric: tabular-nums; text-align: end }
 .main-button { min-width: 6.5rem; min-height: 2.75rem }
+
+.place { min-width: 0; font: 1.1rem var(--font-heading) }
+.tools { display: flex }
+
+dialog { border-color: #8a6636; background: #141b36 }
+dialog h2 { color: var(--gold); font: 1.7rem var(--font-heading); letter-spacing: 0 }
+dialog::backdrop { background: #0c122488 }
+
+.stars { display: inline-flex; gap: 0.15em; color: #56607f }
+.stars .earned { color: var(--gold) }
+.stars .earned svg { fill: currentColor }
+
+.verdict { width: 24rem; text-align: center }
+.verdict .stars { font-size: 2.4rem }
+.verdict .earned { animation: appear 0.45s backwards }
+.verdict .earned:nth-child(2) { animation-delay: 0.15s }
+.verdict .earned:nth-child(3) { animation-delay: 0.3s }
+.verdict .stack { align-items: center }
+
+@keyframes appear { from { scale: 0; rotate: -90deg } }
+
+.chooser { width: 56rem }
+.chooser h2 + * { margin-inline-start: auto }
+
+.courtyards {
+  display: grid;
+  grid-template-columns: repeat(auto-fill, minmax(min(11rem, 40%), 1fr));
+  gap: 0.75rem;
+}
+
+.courtyards button {
+  display: grid;
+  gap: 0.2rem;
+  align-content: start;
+  justify-items: start;
+  padding: 0.5rem;
+  border: 1px solid var(--border);
+  border-radius: 8px;
+  font: 1rem var(--font-heading);
+  text-align: start;
+}
+
+.courtyards button:hover, .courtyards button[aria-current="true"] { border-color: var(--gold) }
+.plan { width: 100%; margin-bottom: 0.2rem; border-radius: 4px }

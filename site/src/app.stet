@@ -1,4 +1,6 @@
+import widgets/tooltips { Tooltips }
 import ./bars { BottomBar, TopBar }
+import ./sheets { OpenSheet }
 import ./stage { Stage }
 
 view Page() {
@@ -6,5 +8,7 @@ view Page() {
     <TopBar/>
     <div class="stage"><div class="frame"><Stage/></div></div>
     <BottomBar/>
+    <OpenSheet/>
+    <Tooltips/>
   </main>
 }

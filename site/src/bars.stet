@@ -7,8 +7,21 @@ import ./rules/world { World }
 pub view TopBar() {
   <header class="top-bar">
     <h1>"The Ball in the Well"</h1>
+    <button class="ghost place" aria-haspopup="dialog" on.click={game.open(:courtyards)}>
+      "{game.place + 1}. {game.round.courtyard.name}"
+      <Icon name={icons.chevron_down}/>
+    </button>
     <Tally/>
+    <div class="tools">
+      <Tool label="Start over" icon={icons.rotate_ccw} on.click={game.start_over()}/>
+    </div>
   </header>
+}
+
+view Tool(label: Str, icon: icons.Drawing, on.click) {
+  <button class="ghost icon" aria-label={label} data-tip={label} on.click={on.click()}>
+    <Icon name={icon}/>
+  </button>
 }
 
 view Tally() {
@@ -39,8 +52,8 @@ view AimSliders() {
   live aim = game.shown_aim
 
   <div class="sliders">
-    <label>
-      "Angle"
+    <div>
+      <span aria-hidden="true">"Angle"</span>
       <input
         type="range"
         aria-label="Angle"
@@ -50,9 +63,9 @@ view AimSliders() {
         on.input={game.set_aim(Aim { ..@aim, angle: value })}
       />
       <span class="reading">"{@aim.angle}°"</span>
-    </label>
-    <label>
-      "Power"
+    </div>
+    <div>
+      <span aria-hidden="true">"Power"</span>
       <input
         type="range"
         aria-label="Power"
@@ -62,19 +75,35 @@ view AimSliders() {
         on.input={game.set_aim(Aim { ..@aim, power: value })}
       />
       <span class="reading">"{@aim.power}%"</span>
-    </label>
+    </div>
   </div>
 }
 
 // This is always the same button, so that it keeps the focus from one throw to the next.
 view MainButton() {
-  live is_flying = game.round.is_flying()
-
-  <button
-    class="main-button"
-    class.primary={not @is_flying}
-    on.click={if @is_flying { game.call_back() } else { game.throw() }}
-  >
-    if @is_flying { "Call back" } else { "Throw" }
+  <button class="main-button" class.primary={@duty != :call_back} on.click={perform_duty()}>
+    {@duty.label}
   </button>
+}
+
+table Duty  | label: Str {
+  throw     | "Throw"
+  call_back | "Call back"
+  go_on     | "Go on"
+}
+
+live duty = if game.round.is_won() {
+  Duty.go_on
+} else if game.round.is_flying() {
+  Duty.call_back
+} else {
+  Duty.throw
+}
+
+fn perform_duty() {
+  match @duty {
+    :throw => game.throw()
+    :call_back => game.call_back()
+    :go_on => game.go_on()
+  }
 }

@@ -1,8 +1,10 @@
 // The state of play, and all that the player can do to it.
+import ./progress
 import ./rules/aim { Aim }
 import ./rules/ball { ticks_a_second }
 import ./rules/courtyards
 import ./rules/round { Round }
+import ./rules/scores { Throws }
 import ./rules/vector { Vector }
 
 // Time runs at this rate while there's a pebble to drop, so that a person can pick the moment.
@@ -11,7 +13,14 @@ const pebble_tempo = 0.65
 // A drag that's under way. Its aim is none while the pointer is on the ball.
 data Grip { pointer: Int, aim: Aim? }
 
-pub var round = Round(courtyards.all[0])
+pub type Sheet = verdict | courtyards
+
+// The position of this courtyard in the list.
+pub var place = progress.first_uncleared else 0
+pub var round = Round(courtyards.all[@place])
+
+// The dialog that's open, if any.
+pub var sheet: Sheet? = none
 
 // Where the ball has been at each tick of the latest throw.
 pub var trail: List<Vector> = []
@@ -23,6 +32,30 @@ var grip: Grip? = none
 pub live shown_aim = @grip?.aim else @aim
 pub live is_calling_off = @grip is some(grip) and grip.aim is none
 pub live can_drop_pebble = @round.is_flying() and @round.pebbles > 0
+
+pub live is_last = @place == courtyards.all.size - 1
+
+pub fn enter(place: Int) {
+  @place = place
+  @aim = Aim {}
+  start_over()
+}
+
+// The aim is kept, since it's often nearly right.
+pub fn start_over() {
+  announce_win.stop()
+  @round = Round(courtyards.all[@place])
+  @trail = []
+  @grip = none
+  @sheet = none
+}
+
+pub fn go_on() {
+  if @is_last { open(:courtyards) } else { enter(@place + 1) }
+}
+
+pub fn open(sheet: Sheet) { @sheet = sheet }
+pub fn close_sheet() { @sheet = none }
 
 pub fn set_aim(aim: Aim) { @aim = aim }
 
@@ -83,6 +116,21 @@ task keep_time {
 }
 
 fn tick() {
-  _ = @round.tick()
+  events = @round.tick()
   if @round.is_flying() { @trail.push(@round.ball().position) }
+  if @round.is_won() and events.any(event => event is :collected(_)) { win() }
+}
+
+fn win() {
+  throws = Throws.of(@round.throws) else panic("a prize is only collected by a throw")
+  progress.record(@round.courtyard.name, throws)
+  announce_win()
+}
+
+// The player gets a moment to watch the end of the throw.
+action announce_win() {
+  restart if running
+
+  await sleep(1200ms)
+  if @sheet is none { @sheet = :verdict }
 }

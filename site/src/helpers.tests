@@ -47,3 +47,10 @@ pub fn open_game() -> BrowserTab {
   wait(200ms)
   tab
 }
+
+pub fn place(tab: BrowserTab) -> Text { tab.texts(css(".place")).join("") }
+
+pub fn choose(tab: BrowserTab, title: Str) {
+  tab.click(css(".place"))
+  tab.click(css(".courtyards button", text: title))
+}

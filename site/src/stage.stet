@@ -27,11 +27,11 @@ task follow_window {
 fn animate(canvas: HTMLCanvasElement) {
   pen = canvas.get_context("2d") else return
   loop {
-    painted_for = @sharpness
+    painted_for = (@sharpness, game.place)
     canvas.width = (width * @sharpness).round()
     canvas.height = (2.0 * height * @sharpness).round()
     backdrop = Backdrop(game.round.courtyard, @sharpness)
-    while @sharpness == painted_for {
+    while (@sharpness, game.place) == painted_for {
       draw(pen, backdrop)
       _ = await Window.next_frame()
     }

@@ -56,5 +56,4 @@ fn draw_moon(pen: Pen, seconds: F64) {
   glow(pen, Vector {}, 44.0, "#a9ccff", 0.55 + 0.15 * (seconds * 2.0).sin())
   pen.rotate(0.25 * seconds.sin() - 0.4)
   fill_path(pen, "M10 16A19 19 0 1 1 10-16A16.2 16.2 0 1 0 10 16Z", moon_color)
-  fill_path(pen, "M7 7L8.8 1.8L14 0L8.8-1.8L7-7L5.2-1.8L0 0L5.2 1.8Z", moon_color)
 }

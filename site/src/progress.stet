@@ -1,0 +1,14 @@
+// What's kept from one visit to the next.
+import storage
+import ./rules/courtyards
+import ./rules/scores { Scores, Throws }
+
+live saved = storage.slot("scores", Scores {})
+
+pub live scores = @saved.value
+pub live total_stars = courtyards.all.sum(courtyard => @scores.stars(courtyard.name))
+
+pub live first_uncleared =
+  courtyards.all.find_where(courtyard => @scores.stars(courtyard.name) == 0)
+
+pub fn record(name: Text, throws: Throws) { @saved.change(it => it.record(name, throws)) }

@@ -1,0 +1,84 @@
+// The dialogs.
+import icons { Icon }
+import widgets/dialog { Dialog }
+import ./game
+import ./plan { Plan }
+import ./progress
+import ./rules/courtyards
+import ./rules/scores { stars_for }
+
+pub view OpenSheet() {
+  sheet = game.sheet else return
+
+  match sheet {
+    :verdict => <Verdict/>
+    :courtyards => <Chooser/>
+  }
+}
+
+table praise(stars: Int) -> Str {
+  3    => "The lion is astonished"
+  2    => "The lion purrs"
+  else => "The lion is content"
+}
+
+view Verdict() {
+  live throws = game.round.throws
+
+  <Dialog class="verdict" aria-label="Cleared" on.close={game.close_sheet()}>
+    <div class="stack">
+      <Stars count={stars_for(@throws)}/>
+      <h2>{praise(stars_for(@throws))}</h2>
+      <p>
+        "You cleared {game.round.courtyard.name} in {@throws.with_noun("throw")}."
+        if @throws > 1 { " It can be done in one." }
+      </p>
+      <div class="row">
+        <button on.click={game.start_over()}>"Play again"</button>
+        <button class="primary" autofocus on.click={game.go_on()}>
+          if game.is_last { "See all courtyards" } else { "Next courtyard" }
+        </button>
+      </div>
+    </div>
+  </Dialog>
+}
+
+view Chooser() {
+  <Dialog class="chooser" aria-label="Courtyards" on.close={game.close_sheet()}>
+    <div class="stack">
+      <div class="row">
+        <h2>"Courtyards"</h2>
+        <span class="total">"{progress.total_stars} of {3 * courtyards.all.size} stars"</span>
+        <CloseButton/>
+      </div>
+      <div class="courtyards">
+        for place, courtyard in courtyards.all key place {
+          <button
+            class="plain"
+            aria-current={place == game.place}
+            autofocus={place == game.place}
+            on.click={game.enter(place)}
+          >
+            <Plan courtyard={courtyard}/>
+            <span>"{place + 1}. {courtyard.name}"</span>
+            <Stars count={progress.scores.stars(courtyard.name)}/>
+          </button>
+        }
+      </div>
+    </div>
+  </Dialog>
+}
+
+view CloseButton() {
+  <button class="ghost icon" aria-label="Close" on.click={game.close_sheet()}>
+    <Icon name={icons.x}/>
+  </button>
+}
+
+view Stars(count: Int) {
+  <span class="stars" role="img" aria-label={count.with_noun("star")}>
+    for star in 1..=3 {
+      <span class.earned={star <= count}><Icon name={icons.star}/></span>
+    }
+  </span>
+}

@@ -1,0 +1,72 @@
+import test_tabs { BrowserTab, css, wait }
+import ./helpers { choose, open_game, place, tally, throw }
+
+with test_tabs
+
+fn clear_first_courtyard(tab: BrowserTab, misses: Int) {
+  for _ in 0..misses {
+    throw(tab, -60, 10)
+    wait(2s)
+  }
+
+  throw(tab, 42, 68)
+  wait(3s)
+}
+
+test "clearing a courtyard in one throw earns three stars, and leads to the next" {
+  tab = open_game()
+  clear_first_courtyard(tab, 0)
+  expect tab.is_visible("You cleared The Other Ball in 1 throw.")
+  expect tab.name_of(css(".verdict .stars")) == "3 stars" and tab.count(css(".earned")) == 3
+  tab.click("Next courtyard")
+  expect place(tab) == "2. Empty Air" and tally(tab) == ["0/2 suns", "0/2 moons", "0 throws"]
+}
+
+test "the best score outlasts a worse one and a reload, which opens the first courtyard not cleared" {
+  tab = open_game()
+  clear_first_courtyard(tab, 1)
+  expect tab.is_visible("You cleared The Other Ball in 2 throws. It can be done in one.")
+  tab.click("Play again")
+  clear_first_courtyard(tab, 3)
+  expect tab.name_of(css(".verdict .stars")) == "1 star"
+
+  tab.reload()
+  expect place(tab) == "2. Empty Air"
+  tab.click(css(".place"))
+  expect tab.texts(css(".total")) == ["2 of 36 stars"]
+  expect tab.count(css(".courtyards button:first-child .earned")) == 2
+}
+
+test "starting over in the moment after a win keeps the score, and shows no verdict" {
+  tab = open_game()
+  throw(tab, 42, 68)
+  wait(1500ms)
+  tab.click("Start over")
+  wait(3s)
+  expect tab.count(css("dialog")) == 0 and tally(tab) == ["0/2 suns", "0/1 moons", "0 throws"]
+  tab.click(css(".place"))
+  expect tab.texts(css(".total")) == ["3 of 36 stars"]
+}
+
+test "there's still a way on after the verdict is dismissed" {
+  tab = open_game()
+  clear_first_courtyard(tab, 0)
+  tab.press("escape")
+  tab.click("Go on")
+  expect place(tab) == "2. Empty Air"
+}
+
+test "choosing a courtyard in the middle of a throw ends that throw" {
+  tab = open_game()
+  throw(tab, 42, 68)
+  choose(tab, "3. Two Gates")
+  wait(3s)
+  expect place(tab) == "3. Two Gates" and tally(tab) == ["0/2 suns", "0/2 moons", "0 throws"]
+}
+
+test "scores that can't be read are treated as none" {
+  tab = open_game()
+  tab.store(:local, "scores", `{"fewest_throws": {"The Other Ball": 0}}`)
+  tab.reload()
+  expect place(tab) == "1. The Other Ball"
+}
