@@ -43,6 +43,7 @@ canvas {
 
 /* The bars are about as wide as the picture. */
 .top-bar, .bottom-bar {
+  position: relative;
   display: flex;
   align-items: center;
   gap: 0.5rem 1.25rem;
@@ -90,6 +91,8 @@ h1 {
 
 .sliders input { height: 1.4rem; min-height: 0; margin: 0 }
 .reading { color: var(--foreground); font-variant-numeric: tabular-nums; text-align: end }
+button:not(.primary, .ghost, .plain) { background: #2a3358 }
+button:not(.primary, .ghost, .plain):hover { background: #36416e }
 .main-button { min-width: 6.5rem; min-height: 2.75rem }
 
 .place { min-width: 0; font: 1.1rem var(--font-heading) }

@@ -29,6 +29,9 @@ view Tally() {
     <li class="suns"><Icon name={icons.sun}/><PrizeCount world={:courtyard} noun="suns"/></li>
     <li class="moons"><Icon name={icons.moon}/><PrizeCount world={:reflection} noun="moons"/></li>
     <li>{game.round.throws.with_noun("throw")}</li>
+    if game.round.courtyard.pebbles_a_throw > 0 {
+      <li>{game.round.pebbles.with_noun("pebble")}</li>
+    }
   </ul>
 }
 

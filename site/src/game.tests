@@ -1,5 +1,5 @@
 import test_tabs { css, wait }
-import ./helpers { open_game, pixels_to, point_at, readings, tally }
+import ./helpers { choose, open_game, pixels_to, point_at, readings, tally, tap_at }
 
 with test_tabs
 
@@ -62,4 +62,18 @@ test "a ball that's called back collects nothing, and is soon ready again" {
   wait(1s)
   tab.click("Throw")
   expect tally(tab) == ["0/2 suns", "0/1 moons", "2 throws"]
+}
+
+test "a reflected wall turns the ball back, unless a pebble has blurred it" {
+  tab = open_game()
+  choose(tab, "8. The Pebble")
+  helpers.throw(tab, 40, 76)
+  wait(6s)
+  expect tally(tab) == ["1/2 suns", "0/2 moons", "1 throw", "1 pebble"]
+
+  tab.click("Throw")
+  tap_at(tab, 620.0, -200.0)
+  expect tally(tab)[3] == "0 pebbles"
+  wait(2s)
+  expect tally(tab) == ["2/2 suns", "2/2 moons", "2 throws", "0 pebbles"]
 }

@@ -54,3 +54,9 @@ pub fn choose(tab: BrowserTab, title: Str) {
   tab.click(css(".place"))
   tab.click(css(".courtyards button", text: title))
 }
+
+pub fn tap_at(tab: BrowserTab, x: F64, y: F64) {
+  point_at(tab, x, y)
+  tab.pointer_down()
+  tab.pointer_up()
+}

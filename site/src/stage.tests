@@ -1,5 +1,7 @@
 import test_tabs { BrowserTab, open_tab, wait }
-import ./helpers { color_at, shows_ball, shows_moon, shows_sun, throw }
+import ./helpers {
+  choose, color_at, open_game, shows_ball, shows_moon, shows_sun, tally, tap_at, throw,
+}
 
 with test_tabs
 
@@ -37,4 +39,43 @@ test "in flight the two balls are mirror images, and a collected prize has gone"
   }
 
   expect not shows_sun(tab, 400.0, 262.0) and shows_sun(tab, 800.0, 164.0)
+}
+
+// A reflected stone is pale where it's solid, and hardly shows where it's blurred.
+fn shows_marble(tab: BrowserTab, x: F64, y: F64) -> Bool { color_at(tab, x, y).g > 200 }
+
+test "a pebble blurs the pillar under it for a moment, and leaves the one that's out of reach" {
+  tab = open_game()
+  choose(tab, "12. The Bottom of the Well")
+  throw(tab, 85, 60)
+  expect shows_marble(tab, 440.0, -300.0) and shows_marble(tab, 1120.0, -300.0)
+
+  tap_at(tab, 600.0, -100.0)
+  wait(500ms)
+  expect not shows_marble(tab, 440.0, -300.0) and shows_marble(tab, 1120.0, -300.0)
+  expect tally(tab)[3] == "1 pebble"
+
+  wait(5s)
+  expect shows_marble(tab, 440.0, -300.0) and tally(tab)[3] == "2 pebbles"
+}
+
+test "a blur is drawn up to the edge of the splash, and no further" {
+  tab = open_game()
+  choose(tab, "9. Trapdoor")
+  throw(tab, 85, 60)
+  tap_at(tab, 900.0, 100.0)
+  wait(500ms)
+
+  // These are on the pale upper face of the bridge, which drops by one unit in twenty.
+  faces = [705.0, 715.0, 1085.0, 1095.0].map(x => shows_marble(tab, x, 2.5 - 230.0 + x / 20.0))
+  expect faces == [true, false, false, true]
+}
+
+test "a drip blurs both of the walls beside it" {
+  tab = open_game()
+  choose(tab, "10. The Leaking Roof")
+  wait(3500ms)
+  expect shows_marble(tab, 600.0, -200.0) and shows_marble(tab, 800.0, -200.0)
+  wait(1s)
+  expect not shows_marble(tab, 600.0, -200.0) and not shows_marble(tab, 800.0, -200.0)
 }

@@ -2,18 +2,28 @@
 import browser
 import ../rules/courtyard { Courtyard, ledge }
 import ../rules/world { World, height, width }
+import ./lion
 import ./pen { Pen }
 import ./scenery
 import ./stones
 
 // Each sheet is the size of one world, and holds it the right way up for a pen whose y points up.
-pub data Backdrop { courtyard: HTMLCanvasElement, reflection: HTMLCanvasElement }
+// `murk` is the reflection as a splash leaves it.
+pub data Backdrop {
+  courtyard: HTMLCanvasElement,
+  reflection: HTMLCanvasElement,
+  murk: HTMLCanvasElement,
+}
+
+// So few pixels come out soft when they're stretched, even in a browser that has no blur filter.
+const murk_sharpness = 0.25
 
 // `sharpness` is the number of pixels in a unit of the picture.
 pub fn Backdrop.new(courtyard: Courtyard, sharpness: F64) -> Backdrop {
   Backdrop {
     courtyard: sheet(sharpness, pen => paint_world(pen, courtyard, :courtyard)),
     reflection: sheet(sharpness, pen => paint_world(pen, courtyard, :reflection)),
+    murk: sheet(murk_sharpness, pen => paint_murk(pen, courtyard)),
   }
 }
 
@@ -22,12 +32,27 @@ pub fn Backdrop.draw(self, pen: Pen, world: World) {
 }
 
 fn paint_world(pen: Pen, courtyard: Courtyard, world: World) {
-  scenery.paint(pen, world, courtyard.name.bytes.sum(letter => Int(letter)))
+  scenery.paint(pen, world, seed_of(courtyard))
   own = courtyard.stones.filter(stone => stone.world == world)
   for stone in own { stones.draw_cords(pen, stone) }
   for stone in own { stones.draw(pen, stone) }
   stones.draw(pen, ledge(world))
 }
+
+// The stones are only ghosts here, since a ball goes through them.
+fn paint_murk(pen: Pen, courtyard: Courtyard) {
+  scenery.paint(pen, :reflection, seed_of(courtyard))
+  stones.draw(pen, ledge(:reflection))
+  pen.line_cap = :round
+  lion.draw(pen, :reflection, lion.Pose {})
+  pen.fill_style = "#c8fff430"
+  for stone in courtyard.stones {
+    if stone.world == :reflection { pen.fill(stones.outline(stone.shape)) }
+  }
+}
+
+// Each courtyard has its own skyline, which is the same at every visit.
+fn seed_of(courtyard: Courtyard) -> Int { courtyard.name.bytes.sum(letter => Int(letter)) }
 
 fn sheet(sharpness: F64, paint: fn(Pen)) -> HTMLCanvasElement {
   canvas = document.create_element("canvas")

@@ -9,8 +9,10 @@ import ../rules/world { World, height, width }
 import ./backdrop { Backdrop }
 import ./lion { Pose }
 import ./paths
-import ./pen { Pen, box, in_world }
+import ./pen { Pen, in_world }
 import ./pieces
+import ./pool
+import ./spouts
 
 // All that a frame shows. There's no `aim` while a throw is being called off.
 pub data Scene { round: read Round, aim: Aim?, trail: [Vector] }
@@ -25,13 +27,20 @@ pub fn Scene.draw(self, pen: Pen, backdrop: Backdrop) {
     in_world(pen, world, () => {
       backdrop.draw(pen, world)
       lion.draw(pen, world, lion_pose(@round))
+      for x in @round.courtyard.spouts { spouts.draw(pen, x, @round.ticks) }
     })
   }
 
+  seconds = seconds_into(@round)
+  in_world(pen, :reflection, () => {
+    pool.draw_gleams(pen, seconds)
+    pool.draw_blurs(pen, @round.water.blurs(), backdrop.murk, seconds)
+  })
+
   @draw_paths(pen)
-  for prize in @round.prizes.waiting { pieces.draw_prize(pen, prize, seconds_into(@round)) }
+  for prize in @round.prizes.waiting { pieces.draw_prize(pen, prize, seconds) }
   for world in World.all { in_world(pen, world, () => draw_ball(pen, @round)) }
-  box(pen, 0.0, -1.0, width, 2.0, "#e8fbff")
+  pool.draw_surface(pen, @round.water, seconds)
 }
 
 fn Scene.draw_paths(self, pen: Pen) {
