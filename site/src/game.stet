@@ -1,8 +1,10 @@
 // The state of play, and all that the player can do to it.
+import ./picture/effects { Effect }
 import ./progress
 import ./rules/aim { Aim }
 import ./rules/ball { ticks_a_second }
 import ./rules/courtyards
+import ./rules/flight { Event }
 import ./rules/round { Round }
 import ./rules/scores { Throws }
 import ./rules/vector { Vector }
@@ -24,6 +26,7 @@ pub var sheet: Sheet? = none
 
 // Where the ball has been at each tick of the latest throw.
 pub var trail: List<Vector> = []
+pub var effects: List<Effect> = []
 
 var aim = Aim {}
 var grip: Grip? = none
@@ -43,9 +46,10 @@ pub fn enter(place: Int) {
 
 // The aim is kept, since it's often nearly right.
 pub fn start_over() {
-  announce_win.stop()
+  show_verdict.stop()
   @round = Round(courtyards.all[@place])
   @trail = []
+  @effects = []
   @grip = none
   @sheet = none
 }
@@ -67,7 +71,9 @@ pub fn throw() {
   @trail = []
 }
 
-pub fn drop_pebble(x: F64) { _ = @round.drop_pebble(x) }
+pub fn drop_pebble(x: F64) {
+  if @round.drop_pebble(x) { announce(:dropped_pebble(x)) }
+}
 
 pub fn call_back() { @round.call_back() }
 
@@ -112,23 +118,30 @@ task keep_time {
       tick()
       ticks_due -= 1.0
     }
+
+    @effects.retain(effect => not effect.is_over(@round.ticks))
   }
 }
 
 fn tick() {
-  events = @round.tick()
+  for event in @round.tick() { announce(event) }
   if @round.is_flying() { @trail.push(@round.ball().position) }
-  if @round.is_won() and events.any(event => event is :collected(_)) { win() }
+}
+
+fn announce(event: Event) {
+  if not event.is_noticeable() { return }
+  @effects.push(Effect { event, tick: @round.ticks })
+  if event is :collected(_) and @round.is_won() { win() }
 }
 
 fn win() {
   throws = Throws.of(@round.throws) else panic("a prize is only collected by a throw")
   progress.record(@round.courtyard.name, throws)
-  announce_win()
+  show_verdict()
 }
 
 // The player gets a moment to watch the end of the throw.
-action announce_win() {
+action show_verdict() {
   restart if running
 
   await sleep(1200ms)

@@ -79,3 +79,17 @@ test "a drip blurs both of the walls beside it" {
   wait(1s)
   expect not shows_marble(tab, 600.0, -200.0) and not shows_marble(tab, 800.0, -200.0)
 }
+
+test "a reflected pillar that's hit shows for a moment in the empty air" {
+  tab = open_game()
+  choose(tab, "2. Empty Air")
+  wait(200ms)
+  air = color_at(tab, 730.0, 165.0)
+
+  // The ball reaches the pillar after 0.99 seconds.
+  throw(tab, 42, 74)
+  wait(1100ms)
+  expect color_at(tab, 730.0, 165.0).r < air.r - 15
+  wait(1s)
+  expect color_at(tab, 730.0, 165.0) == air
+}

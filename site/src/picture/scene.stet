@@ -7,6 +7,7 @@ import ../rules/round { Round, returning_ticks }
 import ../rules/vector { Vector }
 import ../rules/world { World, height, width }
 import ./backdrop { Backdrop }
+import ./effects { Effect }
 import ./lion { Pose }
 import ./paths
 import ./pen { Pen, in_world }
@@ -15,7 +16,7 @@ import ./pool
 import ./spouts
 
 // All that a frame shows. There's no `aim` while a throw is being called off.
-pub data Scene { round: read Round, aim: Aim?, trail: [Vector] }
+pub data Scene { round: read Round, aim: Aim?, trail: [Vector], effects: [Effect] }
 
 pub fn Scene.draw(self, pen: Pen, backdrop: Backdrop) {
   sharpness = F64(pen.canvas.width) / width
@@ -31,6 +32,11 @@ pub fn Scene.draw(self, pen: Pen, backdrop: Backdrop) {
     })
   }
 
+  // A stone's flash goes under the blurs, so that it can't make a blurred part look solid.
+  for effect in @effects {
+    if effect.event is :hit(_) { effect.draw(pen, @round.ticks) }
+  }
+
   seconds = seconds_into(@round)
   in_world(pen, :reflection, () => {
     pool.draw_gleams(pen, seconds)
@@ -38,6 +44,10 @@ pub fn Scene.draw(self, pen: Pen, backdrop: Backdrop) {
   })
 
   @draw_paths(pen)
+  for effect in @effects {
+    if effect.event is not :hit(_) { effect.draw(pen, @round.ticks) }
+  }
+
   for prize in @round.prizes.waiting { pieces.draw_prize(pen, prize, seconds) }
   for world in World.all { in_world(pen, world, () => draw_ball(pen, @round)) }
   pool.draw_surface(pen, @round.water, seconds)

@@ -26,6 +26,14 @@ pub type Event =
   | dropped_pebble(x: F64)
   | collected(Prize)
 
+// A rolling ball touches its stone at every tick, which isn't worth a flash or a sound.
+pub fn Event.is_noticeable(self) -> Bool {
+  match self {
+    :hit(Hit { speed, .. }) | :hit_wall(_, speed) => speed >= resting_speed
+    else => true
+  }
+}
+
 // Whether every stone that acted was a real one, or a reflected one outside every blur.
 pub spec fn are_fair(events: [Event], water: Water) -> Bool {
   every event in events {
