@@ -93,7 +93,7 @@ h1 {
 .reading { color: var(--foreground); font-variant-numeric: tabular-nums; text-align: end }
 button:not(.primary, .ghost, .plain) { background: #2a3358 }
 button:not(.primary, .ghost, .plain):hover { background: #36416e }
-.main-button { min-width: 6.5rem; min-height: 2.75rem }
+.main-button { min-width: 7.5rem; min-height: 2.75rem }
 
 .place { min-width: 0; font: 1.1rem var(--font-heading) }
 .tools { display: flex }
@@ -116,7 +116,7 @@ dialog::backdrop { background: #0c122488 }
 @keyframes appear { from { scale: 0; rotate: -90deg } }
 
 .chooser { width: 56rem }
-.chooser h2 + * { margin-inline-start: auto }
+dialog .row h2 + * { margin-inline-start: auto }
 
 .courtyards {
   display: grid;
@@ -138,3 +138,8 @@ dialog::backdrop { background: #0c122488 }
 
 .courtyards button:hover, .courtyards button[aria-current="true"] { border-color: var(--gold) }
 .plan { width: 100%; margin-bottom: 0.2rem; border-radius: 4px }
+
+.help { width: 48rem }
+.help .tale { font: italic 1.15rem var(--font-heading) }
+.help .columns { --column-width: 17rem; --gap: 1rem 2.5rem }
+.help ul { display: grid; gap: 0.6rem; margin: 0; padding-inline-start: 1.1rem; list-style: disc }

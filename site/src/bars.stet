@@ -14,6 +14,7 @@ pub view TopBar() {
     <Tally/>
     <div class="tools">
       <Tool label="Start over" icon={icons.rotate_ccw} on.click={game.start_over()}/>
+      <Tool label="How to play" icon={icons.circle_question_mark} on.click={game.open(:help)}/>
     </div>
   </header>
 }
@@ -54,7 +55,8 @@ pub view BottomBar() {
 view AimSliders() {
   live aim = game.shown_aim
 
-  <div class="sliders">
+  // A slider that has the focus keeps the arrow keys.
+  <div class="sliders" on.keydown={if event.key.starts_with("Arrow") { event.stop_propagation() }}>
     <div>
       <span aria-hidden="true">"Angle"</span>
       <input
@@ -89,14 +91,17 @@ view MainButton() {
   </button>
 }
 
-table Duty  | label: Str {
-  throw     | "Throw"
-  call_back | "Call back"
-  go_on     | "Go on"
+table Duty    | label: Str {
+  throw       | "Throw"
+  drop_pebble | "Drop pebble"
+  call_back   | "Call back"
+  go_on       | "Go on"
 }
 
 live duty = if game.round.is_won() {
   Duty.go_on
+} else if game.can_drop_pebble {
+  Duty.drop_pebble
 } else if game.round.is_flying() {
   Duty.call_back
 } else {
@@ -106,6 +111,7 @@ live duty = if game.round.is_won() {
 fn perform_duty() {
   match @duty {
     :throw => game.throw()
+    :drop_pebble => game.drop_pebble_under_ball()
     :call_back => game.call_back()
     :go_on => game.go_on()
   }

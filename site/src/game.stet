@@ -15,7 +15,7 @@ const pebble_tempo = 0.65
 // A drag that's under way. Its aim is none while the pointer is on the ball.
 data Grip { pointer: Int, aim: Aim? }
 
-pub type Sheet = verdict | courtyards
+pub type Sheet = verdict | courtyards | help
 
 // The position of this courtyard in the list.
 pub var place = progress.first_uncleared else 0
@@ -58,7 +58,11 @@ pub fn go_on() {
   if @is_last { open(:courtyards) } else { enter(@place + 1) }
 }
 
-pub fn open(sheet: Sheet) { @sheet = sheet }
+pub fn open(sheet: Sheet) {
+  let_go()
+  @sheet = sheet
+}
+
 pub fn close_sheet() { @sheet = none }
 
 pub fn set_aim(aim: Aim) { @aim = aim }
@@ -71,11 +75,16 @@ pub fn throw() {
   @trail = []
 }
 
-pub fn drop_pebble(x: F64) {
+fn drop_pebble(x: F64) {
   if @round.drop_pebble(x) { announce(:dropped_pebble(x)) }
 }
 
-pub fn call_back() { @round.call_back() }
+pub fn drop_pebble_under_ball() { drop_pebble(@round.ball().position.x) }
+
+pub fn call_back() {
+  let_go()
+  @round.call_back()
+}
 
 pub fn press(pointer: Int, point: Vector) {
   if @can_drop_pebble {

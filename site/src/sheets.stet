@@ -1,7 +1,9 @@
 // The dialogs.
 import icons { Icon }
 import widgets/dialog { Dialog }
+import widgets/shortcuts
 import ./game
+import ./keys
 import ./plan { Plan }
 import ./progress
 import ./rules/courtyards
@@ -13,6 +15,7 @@ pub view OpenSheet() {
   match sheet {
     :verdict => <Verdict/>
     :courtyards => <Chooser/>
+    :help => <Help/>
   }
 }
 
@@ -64,6 +67,33 @@ view Chooser() {
             <Stars count={progress.scores.stars(courtyard.name)}/>
           </button>
         }
+      </div>
+    </div>
+  </Dialog>
+}
+
+view Help() {
+  <Dialog class="help" aria-label="How to play" on.close={game.close_sheet()}>
+    <div class="stack">
+      <div class="row"><h2>"How to play"</h2><CloseButton/></div>
+      <p class="tale">"A lion looks into a pool, and sees a courtyard that is slightly wrong."</p>
+      <div class="columns">
+        <ul>
+          <li>
+            "Drag out from the ball and let go to throw. To change your mind, drag back to the ball."
+          </li>
+          <li>"The two balls are always mirror images. Whatever turns one turns them both."</li>
+          <li>
+            "A splash blurs the pool for a moment, and a blurred stone stops nothing. A low throw skips."
+          </li>
+          <li>
+            "Where you have pebbles, tap during a throw to make a splash of your own. Time runs slower until they're spent."
+          </li>
+          <li>
+            "Your ball collects suns, and its reflection collects moons. Get them all in one throw for three stars, or in up to three throws for two."
+          </li>
+        </ul>
+        <shortcuts.Sheet commands={keys.commands}/>
       </div>
     </div>
   </Dialog>

@@ -1,0 +1,58 @@
+import test_tabs { css }
+import ./helpers { choose, open_game, point_at, readings, tally }
+
+with test_tabs
+
+test "the arrows aim, Space throws, Escape calls back, and R starts over with the same aim" {
+  tab = open_game()
+  for key in ["up", "up", "up", "down", "left", "left", "left", "right"] { tab.press(key) }
+  expect readings(tab) == ["32°", "43%"]
+  tab.press("space")
+  expect tally(tab)[2] == "1 throw" and tab.is_visible("Call back")
+  tab.press("escape")
+  expect tab.is_visible("Throw")
+  tab.press("r")
+  expect tally(tab)[2] == "0 throws" and readings(tab) == ["32°", "43%"]
+}
+
+test "Space throws, and doesn't also press the button that was last clicked" {
+  tab = open_game()
+  tab.click("Start over")
+  tab.press("space")
+  expect tally(tab)[2] == "1 throw"
+}
+
+test "holding Space throws once, and only another press drops the pebble" {
+  tab = open_game()
+  choose(tab, "8. The Pebble")
+  tab.key_down("space")
+  tab.key_repeat("space")
+  tab.key_up("space")
+  expect tally(tab)[2..] == ["1 throw", "1 pebble"]
+  tab.press("space")
+  expect tally(tab)[2..] == ["1 throw", "0 pebbles"]
+}
+
+test "a slider with the focus moves by one step for an arrow" {
+  tab = open_game()
+  tab.press_in("Angle", "right")
+  expect readings(tab) == ["31°", "45%"]
+}
+
+test "Escape during a drag calls it off" {
+  tab = open_game()
+  point_at(tab, 500.0, 300.0)
+  tab.pointer_down()
+  tab.press("escape")
+  tab.pointer_up()
+  expect tally(tab)[2] == "0 throws" and readings(tab) == ["30°", "45%"]
+}
+
+test "the game's keys do nothing while the help is open" {
+  tab = open_game()
+  tab.press("?")
+  expect tab.has_text(css("dialog"), "Aim higher")
+  tab.press("up")
+  tab.press("escape")
+  expect tab.count(css("dialog")) == 0 and readings(tab) == ["30°", "45%"]
+}
