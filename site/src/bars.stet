@@ -2,6 +2,7 @@
 import icons { Icon }
 import ./game
 import ./rules/aim { Aim, least_angle, least_power, most_angle, most_power }
+import ./rules/courtyard { Courtyard }
 import ./rules/world { World }
 
 pub view TopBar() {
@@ -13,6 +14,11 @@ pub view TopBar() {
     </button>
     <Tally/>
     <div class="tools">
+      <Tool
+        label="Hint, which costs a throw"
+        icon={icons.lightbulb}
+        on.click={game.ask_for_hint()}
+      />
       <Tool label="Start over" icon={icons.rotate_ccw} on.click={game.start_over()}/>
       <Tool label="How to play" icon={icons.circle_question_mark} on.click={game.open(:help)}/>
     </div>
@@ -44,9 +50,25 @@ view PrizeCount(world: World, noun: Str) {
   <span class="sr-only">" {noun}"</span>
 }
 
+live advice = if game.hint is none {
+  game.round.courtyard.lesson
+} else {
+  hint_words(game.round.courtyard)
+}
+
+fn hint_words(courtyard: Courtyard) -> Text {
+  if courtyard.pebbles_a_throw > 0 {
+    "The ribbon shows the way. Drop a pebble under the ball as it passes each gray mark."
+  } else if not courtyard.spouts.is_empty() {
+    "The ribbon shows the way. Throw just as a drip lands."
+  } else {
+    "The ribbon shows the way. Ask again at any time, and the lion will aim along it."
+  }
+}
+
 pub view BottomBar() {
   <footer class="bottom-bar">
-    <p class="lesson">{game.round.courtyard.lesson}</p>
+    <p class="lesson" role="status">{@advice}</p>
     <AimSliders/>
     <MainButton/>
   </footer>

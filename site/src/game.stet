@@ -5,6 +5,7 @@ import ./rules/aim { Aim }
 import ./rules/ball { ticks_a_second }
 import ./rules/courtyards
 import ./rules/flight { Event }
+import ./rules/rehearsal { Rehearsal, rehearse }
 import ./rules/round { Round }
 import ./rules/scores { Throws }
 import ./rules/vector { Vector }
@@ -27,6 +28,7 @@ pub var sheet: Sheet? = none
 // Where the ball has been at each tick of the latest throw.
 pub var trail: List<Vector> = []
 pub var effects: List<Effect> = []
+pub var hint: Rehearsal? = none
 
 var aim = Aim {}
 var grip: Grip? = none
@@ -50,6 +52,7 @@ pub fn start_over() {
   @round = Round(courtyards.all[@place])
   @trail = []
   @effects = []
+  @hint = none
   @grip = none
   @sheet = none
 }
@@ -64,6 +67,14 @@ pub fn open(sheet: Sheet) {
 }
 
 pub fn close_sheet() { @sheet = none }
+
+// Aims a throw that would clear the courtyard, and shows its whole path.
+pub fn ask_for_hint() {
+  if @round.is_won() { return }
+  @round.take_hint()
+  @aim = @round.courtyard.solution.aim
+  @hint = rehearse(@round.courtyard, @round.courtyard.solution)
+}
 
 pub fn set_aim(aim: Aim) { @aim = aim }
 

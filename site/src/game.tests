@@ -77,3 +77,34 @@ test "a reflected wall turns the ball back, unless a pebble has blurred it" {
   wait(2s)
   expect tally(tab) == ["2/2 suns", "2/2 moons", "2 throws", "0 pebbles"]
 }
+
+test "a hint costs one throw however often it's asked for, and aims a throw that wins" {
+  tab = open_game()
+  choose(tab, "2. Empty Air")
+  tab.press("h")
+  tab.press("up")
+  tab.click("Hint, which costs a throw")
+  expect tally(tab)[2] == "1 throw" and readings(tab) == ["42°", "74%"]
+  tab.click("Throw")
+  wait(4s)
+  expect tab.name_of(css(".verdict .stars")) == "2 stars"
+  tab.press("escape")
+  tab.press("h")
+  expect tally(tab)[2] == "2 throws"
+}
+
+test "the last courtyard can be cleared by following its hint, and leads back to the list" {
+  tab = open_game()
+  choose(tab, "12. The Bottom of the Well")
+  tab.press("h")
+  tab.click("Throw")
+
+  // The pebbles are due at ticks 55 and 510, and until then there are 156 ticks in a second.
+  wait(350ms)
+  tab.click("Drop pebble")
+  wait(2900ms)
+  tab.click("Drop pebble")
+  wait(3s)
+  tab.click("See all courtyards")
+  expect tab.texts(css(".total")) == ["2 of 36 stars"]
+}

@@ -2,7 +2,7 @@
 import widgets/shortcuts { Command, Listener }
 import ./game
 
-pub type Order = act | nudge(angle: Int, power: Int) | call_back | start_over | choose | help
+pub type Order = act | nudge(angle: Int, power: Int) | call_back | hint | start_over | choose | help
 
 pub const commands: List<Command<Order>> = [
   Command { id: :act, label: "Throw, or drop a pebble under the ball", keys: "space" },
@@ -11,6 +11,7 @@ pub const commands: List<Command<Order>> = [
   Command { id: :nudge(0, 1), label: "Throw harder", keys: "right" },
   Command { id: :nudge(0, -1), label: "Throw softer", keys: "left" },
   Command { id: :call_back, label: "Call the ball back", keys: "escape" },
+  Command { id: :hint, label: "Hint, which costs a throw", keys: "h" },
   Command { id: :start_over, label: "Start over", keys: "r" },
   Command { id: :choose, label: "Choose a courtyard", keys: "c" },
   Command { id: :help, label: "How to play", keys: "?" },
@@ -27,6 +28,7 @@ pub fn press(event: KeyEvent) {
     :act => if game.can_drop_pebble { game.drop_pebble_under_ball() } else { game.throw() }
     :nudge(angle, power) => game.set_aim(game.shown_aim.nudged(angle, power))
     :call_back => game.call_back()
+    :hint => game.ask_for_hint()
     :start_over => game.start_over()
     :choose => game.open(:courtyards)
     :help => game.open(:help)

@@ -40,7 +40,9 @@ fn animate(canvas: HTMLCanvasElement) {
 
 fn draw(pen: CanvasRenderingContext2D, backdrop: Backdrop) {
   aim: Aim? = if game.is_calling_off { none } else { game.shown_aim }
-  Scene { round: game.round, aim, trail: game.trail, effects: game.effects }.draw(pen, backdrop)
+  Scene { round: game.round, aim, trail: game.trail, effects: game.effects, hint: game.hint }.draw(
+    pen, backdrop,
+  )
 }
 
 fn point_of(event: PointerEvent) -> Vector {

@@ -1,9 +1,10 @@
 // Draws where the ball is going, and where it has been.
 import browser
 import ../rules/aim { Aim, paw }
+import ../rules/rehearsal { Rehearsal }
 import ../rules/vector { Vector }
 import ../rules/world { World }
-import ./pen { Pen, disc, faded, line, ring }
+import ./pen { Pen, disc, faded, line, oval, ring }
 
 table ink(world: World) -> Str {
   :courtyard  => "#7a1f14"
@@ -27,10 +28,23 @@ pub fn draw_handle(pen: Pen, aim: Aim) {
 
 // The latest throw stays as a faint line, to aim the next one by.
 pub fn draw_trail(pen: Pen, world: World, trail: [Vector]) {
+  stroke_along(pen, trail, 1.5, faded(ink(world), 0.25))
+}
+
+// A ribbon along the whole throw, with a pebble wherever one should be dropped.
+pub fn draw_hint(pen: Pen, world: World, hint: Rehearsal) {
+  stroke_along(pen, hint.path, 12.0, if world == :courtyard { "#14788c55" } else { "#f6c96444" })
+  for place in hint.pebbles {
+    oval(pen, place, 15.0, 11.0, "#ffffff")
+    oval(pen, place, 12.0, 8.0, "#6b7280")
+  }
+}
+
+fn stroke_along(pen: Pen, path: [Vector], thickness: F64, color: Str) {
   pen.begin_path()
-  for i in 0..trail.size by 2 { pen.line_to(trail[i].x, trail[i].y) }
-  pen.line_width = 1.5
-  pen.stroke_style = faded(ink(world), 0.25)
+  for i in 0..path.size by 2 { pen.line_to(path[i].x, path[i].y) }
+  pen.line_width = thickness
+  pen.stroke_style = color
   pen.stroke()
 }
 

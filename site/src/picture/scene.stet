@@ -2,7 +2,7 @@
 import browser
 import ../rules/aim { Aim }
 import ../rules/ball { radius, ticks_a_second }
-import ../rules/rehearsal { glimpse }
+import ../rules/rehearsal { Rehearsal, glimpse }
 import ../rules/round { Round, returning_ticks }
 import ../rules/vector { Vector }
 import ../rules/world { World, height, width }
@@ -16,7 +16,13 @@ import ./pool
 import ./spouts
 
 // All that a frame shows. There's no `aim` while a throw is being called off.
-pub data Scene { round: read Round, aim: Aim?, trail: [Vector], effects: [Effect] }
+pub data Scene {
+  round: read Round,
+  aim: Aim?,
+  trail: [Vector],
+  effects: [Effect],
+  hint: read Rehearsal?,
+}
 
 pub fn Scene.draw(self, pen: Pen, backdrop: Backdrop) {
   sharpness = F64(pen.canvas.width) / width
@@ -58,6 +64,7 @@ fn Scene.draw_paths(self, pen: Pen) {
   ahead = aim.map(it => glimpse(@round, it)) else []
   for world in World.all {
     in_world(pen, world, () => {
+      if @hint is some(hint) { paths.draw_hint(pen, world, hint) }
       paths.draw_trail(pen, world, @trail)
       if @round.is_flying() { paths.draw_streak(pen, @trail) }
       paths.draw_glimpse(pen, world, ahead, @round.ticks)

@@ -6,8 +6,13 @@ import ./flight { Event }
 import ./round { Round }
 import ./vector { Vector }
 
-// `path` has the ball's position at each tick.
-pub data Rehearsal { path: List<Vector> = [], events: List<Event> = [], is_won: Bool = false }
+// `path` has the ball's position at each tick, and `pebbles` has where it was as each was dropped.
+pub data Rehearsal {
+  path: List<Vector> = [],
+  pebbles: List<Vector> = [],
+  events: List<Event> = [],
+  is_won: Bool = false,
+}
 
 // Plays a throw in a fresh round, until it's over or has collected everything.
 pub fn rehearse(courtyard: Courtyard, throw: Solution) -> Rehearsal {
@@ -16,7 +21,10 @@ pub fn rehearse(courtyard: Courtyard, throw: Solution) -> Rehearsal {
   _ = round.throw(throw.aim)
   while round.is_flying() and not round.is_won() {
     position = round.ball().position
-    if throw.pebbles.has(rehearsal.path.size) { _ = round.drop_pebble(position.x) }
+    if throw.pebbles.has(rehearsal.path.size) and round.drop_pebble(position.x) {
+      rehearsal.pebbles.push(position)
+    }
+
     rehearsal.path.push(position)
     rehearsal.events.append(round.tick())
   }

@@ -18,6 +18,7 @@ pub type Round {
   pub readonly water: Water = Water(),
   pub readonly phase: Phase = :ready,
   pub readonly throws: Int = 0,
+  pub readonly is_hinted: Bool = false,
   pub readonly pebbles: Size,
   pub readonly ticks: Int = 0,
   // The courtyard's own stones, and the lion's ledge.
@@ -57,6 +58,14 @@ pub fn Round.throw(edit self, aim: Aim) -> Bool {
   @phase = :flying(Flight(aim))
   @throws += 1
   true
+}
+
+// The first hint counts as a throw.
+pub fn Round.take_hint(edit self) {
+  claim identical(@prizes, old @prizes)
+
+  if not @is_hinted { @throws += 1 }
+  @is_hinted = true
 }
 
 // Ends the throw early. What it has collected is kept.
