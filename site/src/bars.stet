@@ -9,7 +9,7 @@ pub view TopBar() {
   <header class="top-bar">
     <h1>"The Ball in the Well"</h1>
     <button class="ghost place" aria-haspopup="dialog" on.click={game.open(:courtyards)}>
-      "{game.place + 1}. {game.round.courtyard.name}"
+      <span>{game.place.title(game.round.courtyard.name)}</span>
       <Icon name={icons.chevron_down}/>
     </button>
     <Tally/>

@@ -3,8 +3,8 @@ import ./picture/effects { Effect }
 import ./progress
 import ./rules/aim { Aim }
 import ./rules/ball { ticks_a_second }
-import ./rules/courtyards
 import ./rules/flight { Event }
+import ./rules/place { Place }
 import ./rules/rehearsal { Rehearsal, rehearse }
 import ./rules/round { Round }
 import ./rules/scores { Throws }
@@ -18,9 +18,8 @@ data Grip { pointer: Int, aim: Aim? }
 
 pub type Sheet = verdict | courtyards | help
 
-// The position of this courtyard in the list.
-pub var place = progress.first_uncleared else 0
-pub var round = Round(courtyards.all[@place])
+pub var place = Place.listed(progress.first_uncleared else 0)
+pub var round = Round(@place.courtyard())
 
 // The dialog that's open, if any.
 pub var sheet: Sheet? = none
@@ -38,18 +37,18 @@ pub live shown_aim = @grip?.aim else @aim
 pub live is_calling_off = @grip is some(grip) and grip.aim is none
 pub live can_drop_pebble = @round.is_flying() and @round.pebbles > 0
 
-pub live is_last = @place == courtyards.all.size - 1
-
-pub fn enter(place: Int) {
+pub fn enter(place: Place) {
   @place = place
   @aim = Aim {}
-  start_over()
+  begin(Round(place.courtyard()))
 }
 
 // The aim is kept, since it's often nearly right.
-pub fn start_over() {
+pub fn start_over() { begin(Round(@round.courtyard)) }
+
+fn begin(take round: Round) {
   show_verdict.stop()
-  @round = Round(courtyards.all[@place])
+  @round = round
   @trail = []
   @effects = []
   @hint = none
@@ -58,8 +57,10 @@ pub fn start_over() {
 }
 
 pub fn go_on() {
-  if @is_last { open(:courtyards) } else { enter(@place + 1) }
+  if @place.next() is some(next) { enter(next) } else { make_a_wish() }
 }
+
+pub fn make_a_wish() { enter(:wished(1 + Random.below(9999))) }
 
 pub fn open(sheet: Sheet) {
   let_go()
@@ -156,7 +157,7 @@ fn announce(event: Event) {
 
 fn win() {
   throws = Throws.of(@round.throws) else panic("a prize is only collected by a throw")
-  progress.record(@round.courtyard.name, throws)
+  if @place is :listed(_) { progress.record(@round.courtyard.name, throws) }
   show_verdict()
 }
 

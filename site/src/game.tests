@@ -93,7 +93,7 @@ test "a hint costs one throw however often it's asked for, and aims a throw that
   expect tally(tab)[2] == "2 throws"
 }
 
-test "the last courtyard can be cleared by following its hint, and leads back to the list" {
+test "the last courtyard can be cleared by following its hint, and leads to a wish" {
   tab = open_game()
   choose(tab, "12. The Bottom of the Well")
   tab.press("h")
@@ -105,6 +105,8 @@ test "the last courtyard can be cleared by following its hint, and leads back to
   wait(2900ms)
   tab.click("Drop pebble")
   wait(3s)
-  tab.click("See all courtyards")
+  tab.click("Make a wish")
+  expect helpers.place(tab).starts_with("Wish ")
+  tab.click(css(".place"))
   expect tab.texts(css(".total")) == ["2 of 36 stars"]
 }

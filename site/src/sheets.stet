@@ -7,6 +7,7 @@ import ./keys
 import ./plan { Plan }
 import ./progress
 import ./rules/courtyards
+import ./rules/place { Place }
 import ./rules/scores { stars_for }
 
 pub view OpenSheet() {
@@ -39,7 +40,7 @@ view Verdict() {
       <div class="row">
         <button on.click={game.start_over()}>"Play again"</button>
         <button class="primary" autofocus on.click={game.go_on()}>
-          if game.is_last { "See all courtyards" } else { "Next courtyard" }
+          if game.place.next() is none { "Make a wish" } else { "Next courtyard" }
         </button>
       </div>
     </div>
@@ -52,10 +53,14 @@ view Chooser() {
       <div class="row">
         <h2>"Courtyards"</h2>
         <span class="total">"{progress.total_stars} of {3 * courtyards.all.size} stars"</span>
+        <button data-tip="The well makes up a new courtyard" on.click={game.make_a_wish()}>
+          <Icon name={icons.sparkles}/>"Make a wish"
+        </button>
         <CloseButton/>
       </div>
       <div class="courtyards">
-        for place, courtyard in courtyards.all key place {
+        for index, courtyard in courtyards.all key index {
+          place = Place.listed(index)
           <button
             class="plain"
             aria-current={place == game.place}
@@ -63,7 +68,7 @@ view Chooser() {
             on.click={game.enter(place)}
           >
             <Plan courtyard={courtyard}/>
-            <span>"{place + 1}. {courtyard.name}"</span>
+            <span>{place.title(courtyard.name)}</span>
             <Stars count={progress.scores.stars(courtyard.name)}/>
           </button>
         }

@@ -70,3 +70,17 @@ test "scores that can't be read are treated as none" {
   tab.reload()
   expect place(tab) == "1. The Other Ball"
 }
+
+test "a wish can be cleared and played again, and leaves no score" {
+  tab = open_game()
+  tab.click(css(".place"))
+  tab.click("Make a wish")
+  title = place(tab)
+  tab.press("h")
+  tab.click("Throw")
+  wait(5s)
+  expect tab.is_visible("You cleared {title} in 2 throws. It can be done in one.")
+  tab.click("Play again")
+  expect place(tab) == title and tally(tab) == ["0/2 suns", "0/2 moons", "0 throws"]
+  expect tab.stored(:local, "scores") is none
+}

@@ -45,7 +45,9 @@ pub fn Round.ball(self) -> Ball {
   }
 }
 
-pub fn Round.is_won(self) -> Bool { @prizes.waiting.is_empty() }
+// A courtyard that has no prizes yet can be thrown in, but not won.
+pub fn Round.is_won(self) -> Bool { @prizes.waiting.is_empty() and not @prizes.all.is_empty() }
+
 pub fn Round.can_throw(self) -> Bool { @phase is :ready and not @is_won() }
 pub fn Round.is_flying(self) -> Bool { @phase is :flying(_) }
 

@@ -1,0 +1,26 @@
+// Which courtyard is being played.
+import ./courtyard { Courtyard }
+import ./courtyards
+import ./wishing
+
+pub type Place = listed(index: Int) | wished(number: Int)
+
+pub fn Place.courtyard(self) -> Courtyard {
+  match self {
+    :listed(index) => courtyards.all[index]
+    :wished(number) => wishing.wish(number)
+  }
+}
+
+// The next in the list. After that, there are only wishes.
+pub fn Place.next(self) -> Place? {
+  if self is :listed(index) and index + 1 < courtyards.all.size { :listed(index + 1) } else { none }
+}
+
+pub fn Place.title(self, name: Str) -> Text {
+  if self is :listed(index) { "{index + 1}. {name}" } else { name }
+}
+
+expect Place.listed(10).next() == :listed(11)
+expect Place.listed(11).next() is none
+expect Place.wished(3).next() is none
