@@ -4,6 +4,7 @@ import ./game
 import ./rules/aim { Aim, least_angle, least_power, most_angle, most_power }
 import ./rules/courtyard { Courtyard }
 import ./rules/world { World }
+import ./sounds
 
 pub view TopBar() {
   <header class="top-bar">
@@ -20,6 +21,11 @@ pub view TopBar() {
         on.click={game.ask_for_hint()}
       />
       <Tool label="Start over" icon={icons.rotate_ccw} on.click={game.start_over()}/>
+      <Tool
+        label={if sounds.is_muted { "Turn sound on" } else { "Turn sound off" }}
+        icon={if sounds.is_muted { icons.volume_x } else { icons.volume_2 }}
+        on.click={sounds.toggle()}
+      />
       <Tool label="How to play" icon={icons.circle_question_mark} on.click={game.open(:help)}/>
     </div>
   </header>

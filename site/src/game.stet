@@ -9,6 +9,7 @@ import ./rules/rehearsal { Rehearsal, rehearse }
 import ./rules/round { Round }
 import ./rules/scores { Throws }
 import ./rules/vector { Vector }
+import ./sounds
 
 // Time runs at this rate while there's a pebble to drop, so that a person can pick the moment.
 const pebble_tempo = 0.65
@@ -85,6 +86,7 @@ pub fn throw() {
   if not @round.throw(chosen) { return }
   @aim = chosen
   @trail = []
+  sounds.play_throw()
 }
 
 fn drop_pebble(x: F64) {
@@ -145,19 +147,22 @@ task keep_time {
 }
 
 fn tick() {
+  was_won = @round.is_won()
   for event in @round.tick() { announce(event) }
+  if @round.is_won() and not was_won { win() }
   if @round.is_flying() { @trail.push(@round.ball().position) }
 }
 
 fn announce(event: Event) {
   if not event.is_noticeable() { return }
   @effects.push(Effect { event, tick: @round.ticks })
-  if event is :collected(_) and @round.is_won() { win() }
+  sounds.play_event(event, @round.prizes.collected.size)
 }
 
 fn win() {
   throws = Throws.of(@round.throws) else panic("a prize is only collected by a throw")
   if @place is :listed(_) { progress.record(@round.courtyard.name, throws) }
+  sounds.play_win()
   show_verdict()
 }
 

@@ -1,8 +1,17 @@
 // Playing by the keyboard. One list feeds both the keys and the help.
 import widgets/shortcuts { Command, Listener }
 import ./game
+import ./sounds
 
-pub type Order = act | nudge(angle: Int, power: Int) | call_back | hint | start_over | choose | help
+pub type Order =
+  | act
+  | nudge(angle: Int, power: Int)
+  | call_back
+  | hint
+  | start_over
+  | choose
+  | mute
+  | help
 
 pub const commands: List<Command<Order>> = [
   Command { id: :act, label: "Throw, or drop a pebble under the ball", keys: "space" },
@@ -14,6 +23,7 @@ pub const commands: List<Command<Order>> = [
   Command { id: :hint, label: "Hint, which costs a throw", keys: "h" },
   Command { id: :start_over, label: "Start over", keys: "r" },
   Command { id: :choose, label: "Choose a courtyard", keys: "c" },
+  Command { id: :mute, label: "Sound on or off", keys: "m" },
   Command { id: :help, label: "How to play", keys: "?" },
 ]
 
@@ -31,6 +41,7 @@ pub fn press(event: KeyEvent) {
     :hint => game.ask_for_hint()
     :start_over => game.start_over()
     :choose => game.open(:courtyards)
+    :mute => sounds.toggle()
     :help => game.open(:help)
   }
 }
