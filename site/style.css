@@ -12,6 +12,9 @@
 body { background: var(--night) }
 
 main {
+  --accent: #232b4d;
+  --border: #2f3960;
+
   display: grid;
   grid-template: auto minmax(0, 1fr) auto / minmax(0, 1fr);
   gap: 0.6rem;
@@ -95,8 +98,10 @@ button:not(.primary, .ghost, .plain) { background: #2a3358 }
 button:not(.primary, .ghost, .plain):hover { background: #36416e }
 .main-button { min-width: 7.5rem; min-height: 2.75rem }
 
-.place { min-width: 0; font: 1.1rem var(--font-heading) }
-.tools { display: flex }
+.place { flex: 0 1 auto; min-width: 0; font: 1.1rem var(--font-heading) }
+.place span { overflow: hidden; text-overflow: ellipsis }
+.tools { display: flex; font-size: 1.1rem }
+
 
 dialog { border-color: #8a6636; background: #141b36 }
 dialog h2 { color: var(--gold); font: 1.7rem var(--font-heading); letter-spacing: 0 }
@@ -137,9 +142,46 @@ dialog .row h2 + * { margin-inline-start: auto }
 }
 
 .courtyards button:hover, .courtyards button[aria-current="true"] { border-color: var(--gold) }
+.wish { justify-content: center }
 .plan { width: 100%; margin-bottom: 0.2rem; border-radius: 4px }
 
 .help { width: 48rem }
 .help .tale { font: italic 1.15rem var(--font-heading) }
 .help .columns { --column-width: 17rem; --gap: 1rem 2.5rem }
 .help ul { display: grid; gap: 0.6rem; margin: 0; padding-inline-start: 1.1rem; list-style: disc }
+
+.turn-tip { display: none }
+
+/* A phone that's upright stacks the bars' parts, and keeps them close to the picture. */
+@media (max-width: 56rem) and (orientation: portrait) {
+  main {
+    grid-template-rows: auto minmax(0, calc((100vw - 1rem) * 760 / 1200)) auto;
+    align-content: center;
+    gap: 1rem;
+    padding: 0.5rem;
+  }
+
+  .top-bar { display: grid; grid-template-columns: minmax(0, 1fr) auto; gap: 0.25rem }
+  .top-bar h1 { grid-column: 1 / -1; font-size: 1.9rem; text-align: center }
+  .place { justify-self: start; max-width: 100%; padding-inline: 0.5rem }
+  .tally { grid-area: 3 / 1 / 4 / 3; justify-content: center; margin: 0 }
+
+  .bottom-bar { flex-direction: column; align-items: stretch; gap: 0.75rem; padding-inline: 0.5rem }
+  .lesson { flex: none; min-height: 3lh; text-align: center }
+  .sliders input { height: 2.25rem }
+  .turn-tip { display: block; margin: 0; text-align: center }
+}
+
+@media (max-width: 62rem) and (orientation: landscape), (max-height: 32rem) {
+  h1 { position: absolute; clip-path: inset(50%) }
+}
+
+/* A phone on its side has no height to spare, so the bars go beside the picture. */
+@media (max-height: 32rem) and (orientation: landscape) {
+  main { grid-template: auto minmax(0, 1fr) / minmax(0, 1fr) 14.5rem; gap: 0.25rem 0.75rem; padding: 0.5rem }
+  .stage { grid-area: 1 / 1 / 3 / 2 }
+  .top-bar, .bottom-bar { flex-direction: column; align-items: stretch; gap: 0.25rem; width: 100% }
+  .tally { justify-content: space-around; gap: 0.4rem; margin: 0; font-size: 0.85rem }
+  .tools { justify-content: space-around }
+  .lesson { min-height: 0; overflow: auto; font-size: 0.95rem }
+}

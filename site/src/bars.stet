@@ -77,6 +77,7 @@ pub view BottomBar() {
     <p class="lesson" role="status">{@advice}</p>
     <AimSliders/>
     <MainButton/>
+    <small class="turn-tip muted">"Turn your screen sideways for a larger pool."</small>
   </footer>
 }
 

@@ -53,9 +53,6 @@ view Chooser() {
       <div class="row">
         <h2>"Courtyards"</h2>
         <span class="total">"{progress.total_stars} of {3 * courtyards.all.size} stars"</span>
-        <button data-tip="The well makes up a new courtyard" on.click={game.make_a_wish()}>
-          <Icon name={icons.sparkles}/>"Make a wish"
-        </button>
         <CloseButton/>
       </div>
       <div class="courtyards">
@@ -72,6 +69,10 @@ view Chooser() {
             <Stars count={progress.scores.stars(courtyard.name)}/>
           </button>
         }
+      </div>
+      <div class="row wish">
+        <span class="muted">"Or let the well make up a new one."</span>
+        <button on.click={game.make_a_wish()}><Icon name={icons.sparkles}/>"Make a wish"</button>
       </div>
     </div>
   </Dialog>
