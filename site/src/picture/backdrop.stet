@@ -51,7 +51,7 @@ fn paint_murk(pen: Pen, courtyard: Courtyard) {
   }
 }
 
-// Each courtyard has its own skyline, which is the same at every visit.
+// Each courtyard has its own light and skyline, which are the same at every visit.
 fn seed_of(courtyard: Courtyard) -> Int { courtyard.name.bytes.sum(letter => Int(letter)) }
 
 fn sheet(sharpness: F64, paint: fn(Pen)) -> HTMLCanvasElement {

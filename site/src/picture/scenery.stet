@@ -6,16 +6,23 @@ import ../rules/vector { at }
 import ../rules/world { World, height, width }
 import ./pen { Pen, box, disc, faded, fill_path, glow, oval, placed, stroke_path }
 
-table Light | zenith: Str | horizon: Str | orb: Str | town: Str | wall: Str | trim: Str | shade: Str
-    | leaf: Str {
-  day   | "#86bfcb" | "#fde6b8" | "#fffbe6" | "#e9c9a4" | "#f4d9ab" | "#e2b583" | "#d9a87c" | "#8fa56f"
-  night | "#070c26" | "#1c4a6b" | "#cfe6ff" | "#15294d" | "#1b3a5c" | "#274f75" | "#0f2340" | "#123a4a"
+table Light | is_day: Bool | zenith: Str | horizon: Str | orb: Str | town: Str | wall: Str
+    | trim: Str | shade: Str | leaf: Str {
+  dawn     | true  | "#b3bde6" | "#ffe1d0" | "#fff6ea" | "#e6c6cf" | "#f8e4d2" | "#e3bfae" | "#dab4a8" | "#8aa584"
+  noon     | true  | "#86bfcb" | "#fde6b8" | "#fffbe6" | "#e9c9a4" | "#f4d9ab" | "#e2b583" | "#d9a87c" | "#8fa56f"
+  sunset   | true  | "#e59fa6" | "#ffd994" | "#fff3cf" | "#e5ac92" | "#f9cf9f" | "#e9a97f" | "#dc9c7c" | "#8f9860"
+  midnight | false | "#070c26" | "#1c4a6b" | "#cfe6ff" | "#15294d" | "#1b3a5c" | "#274f75" | "#0f2340" | "#123a4a"
+  violet   | false | "#0b0826" | "#3b3a7c" | "#e2dcff" | "#211d52" | "#2a2d62" | "#3b407e" | "#171842" | "#1d3352"
 }
 
 const wall_height = 196.0
 
 pub fn paint(pen: Pen, world: World, seed: Int) {
-  light = if world == :courtyard { Light.day } else { Light.night }
+  light = match world {
+    :courtyard => [Light.noon, Light.dawn, Light.sunset][seed % 3]
+    :reflection => [Light.midnight, Light.violet][seed % 2]
+  }
+
   var dice = random.stream(seed, Int(world))
   paint_sky(pen, light, edit dice)
   paint_town(pen, light, edit dice)
@@ -37,9 +44,9 @@ fn paint_sky(pen: Pen, light: Light, edit dice: random.Rng) {
     at(between(edit dice, 300.0, 1000.0), 250.0),
     300.0,
     light.orb,
-    if light == :day { 0.9 } else { 0.3 },
+    if light.is_day { 0.9 } else { 0.3 },
   )
-  if light == :day {
+  if light.is_day {
     for i in 0..5 {
       paint_cloud(
         pen,
@@ -90,7 +97,7 @@ fn paint_arcade(pen: Pen, light: Light, edit dice: random.Rng) {
   }
 
   // There's one more arch in the water than there is above it.
-  count = if light == :day { 9 } else { 10 }
+  count = if light.is_day { 9 } else { 10 }
   for i in 0..count {
     placed(
       pen,
@@ -104,9 +111,9 @@ fn paint_arcade(pen: Pen, light: Light, edit dice: random.Rng) {
 }
 
 fn paint_arch(pen: Pen, light: Light, edit dice: random.Rng) {
-  outline = if light == :day { horseshoe_arch } else { pointed_arch }
+  outline = if light.is_day { horseshoe_arch } else { pointed_arch }
   stroke_path(pen, outline, 12.0, light.trim)
-  if light == :day {
+  if light.is_day {
     pen.set_line_dash([7, 7])
     stroke_path(pen, outline, 9.0, light.wall)
     pen.set_line_dash([])
@@ -114,7 +121,7 @@ fn paint_arch(pen: Pen, light: Light, edit dice: random.Rng) {
 
   fill_path(pen, outline, light.shade)
   if not dice.chance(0.55) { return }
-  if light == :day { paint_potted_tree(pen, light) } else { paint_lit_window(pen) }
+  if light.is_day { paint_potted_tree(pen, light) } else { paint_lit_window(pen, light) }
 }
 
 fn paint_potted_tree(pen: Pen, light: Light) {
@@ -125,15 +132,15 @@ fn paint_potted_tree(pen: Pen, light: Light) {
   }
 }
 
-fn paint_lit_window(pen: Pen) {
+fn paint_lit_window(pen: Pen, light: Light) {
   glow(pen, at(0.0, 72.0), 52.0, "#ffb860", 0.2)
   fill_path(pen, "M-10 52V80Q-10 92 0 98Q10 92 10 80V52Z", "#ffc47855")
-  stroke_path(pen, "M0 52V98M-10 66H10M-10 80H10", 1.5, Light.night.shade)
+  stroke_path(pen, "M0 52V98M-10 66H10M-10 80H10", 1.5, light.shade)
 }
 
 // Creepers hang from the roof, and are longest in the corners.
 fn paint_vines(pen: Pen, light: Light, edit dice: random.Rng) {
-  blossom = if light == :day { "#e7798b" } else { "#6f7fd0" }
+  blossom = if light.is_day { "#e7798b" } else { "#6f7fd0" }
   for i in 0..=80 {
     x = F64(i) * 15.0
     length = between(edit dice, 0.2, 1.0) * (14.0 + 110.0 * (2.0 * x / width - 1.0).powi(8))
