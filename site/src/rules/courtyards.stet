@@ -81,7 +81,7 @@ const the_honest_pillar = Courtyard {
 
 const three_gongs = Courtyard {
   name: "Three Gongs",
-  lesson: "A gong gives back all that it gets. A small change of aim goes a long way.",
+  lesson: "A gong gives back nearly all that it gets. A small change of aim goes a long way.",
   stones: [
     gong(:reflection, at(560.0, 80.0), 60.0),
     gong(:courtyard, at(900.0, 90.0), 56.0),
@@ -108,7 +108,7 @@ const trapdoor = Courtyard {
     pillar(:courtyard, 700.0, 0.0, 165.0),
     pillar(:courtyard, 1080.0, 0.0, 150.0),
   ],
-  prizes: [sun(360, 282), sun(620, 222), moon(800, 208), moon(990, 105)],
+  prizes: [sun(360, 282), sun(620, 222), moon(800, 218), moon(990, 105)],
   pebbles_a_throw: 1,
   solution: Solution { aim: Aim { angle: 62, power: 52 }, pebbles: [650] },
 }
