@@ -1,5 +1,6 @@
 // The bars above and below the picture.
 import icons { Icon }
+import ./aiming
 import ./game
 import ./rules/aim { Aim, least_angle, least_power, most_angle, most_power }
 import ./rules/courtyard { Courtyard }
@@ -82,7 +83,7 @@ pub view BottomBar() {
 }
 
 view AimSliders() {
-  live aim = game.shown_aim
+  live aim = aiming.aim
 
   // A slider that has the focus keeps the arrow keys.
   <div class="sliders" on.keydown={if event.key.starts_with("Arrow") { event.stop_propagation() }}>
@@ -94,7 +95,7 @@ view AimSliders() {
         min={least_angle}
         max={most_angle}
         value={@aim.angle}
-        on.input={game.set_aim(Aim { ..@aim, angle: value })}
+        on.input={aiming.set(Aim { ..@aim, angle: value })}
       />
       <span class="reading">"{@aim.angle}°"</span>
     </div>
@@ -106,7 +107,7 @@ view AimSliders() {
         min={least_power}
         max={most_power}
         value={@aim.power}
-        on.input={game.set_aim(Aim { ..@aim, power: value })}
+        on.input={aiming.set(Aim { ..@aim, power: value })}
       />
       <span class="reading">"{@aim.power}%"</span>
     </div>

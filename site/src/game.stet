@@ -1,4 +1,5 @@
 // The state of play, and all that the player can do to it.
+import ./aiming
 import ./picture/effects { Effect }
 import ./progress
 import ./rules/aim { Aim }
@@ -14,9 +15,6 @@ import ./sounds
 // Time runs at this rate while there's a pebble to drop, so that a person can pick the moment.
 const pebble_tempo = 0.65
 
-// A drag that's under way. Its aim is none while the pointer is on the ball.
-data Grip { pointer: Int, aim: Aim? }
-
 pub type Sheet = verdict | courtyards | help
 
 pub var place = Place.listed(progress.first_uncleared else 0)
@@ -30,17 +28,11 @@ pub var trail: List<Vector> = []
 pub var effects: List<Effect> = []
 pub var hint: Rehearsal? = none
 
-var aim = Aim {}
-var grip: Grip? = none
-
-// A drag shows its own aim, which is kept only if it ends in a throw.
-pub live shown_aim = @grip?.aim else @aim
-pub live is_calling_off = @grip is some(grip) and grip.aim is none
 pub live can_drop_pebble = @round.is_flying() and @round.pebbles > 0
 
 pub fn enter(place: Place) {
   @place = place
-  @aim = Aim {}
+  aiming.set(Aim {})
   begin(Round(place.courtyard()))
 }
 
@@ -53,7 +45,7 @@ fn begin(take round: Round) {
   @trail = []
   @effects = []
   @hint = none
-  @grip = none
+  aiming.let_go()
   @sheet = none
 }
 
@@ -64,7 +56,7 @@ pub fn go_on() {
 pub fn make_a_wish() { enter(:wished(1 + Random.below(9999))) }
 
 pub fn open(sheet: Sheet) {
-  let_go()
+  aiming.let_go()
   @sheet = sheet
 }
 
@@ -74,58 +66,28 @@ pub fn close_sheet() { @sheet = none }
 pub fn ask_for_hint() {
   if @round.is_won() { return }
   @round.take_hint()
-  @aim = @round.courtyard.solution.aim
+  aiming.set(@round.courtyard.solution.aim)
   @hint = rehearse(@round.courtyard, @round.courtyard.solution)
 }
 
-pub fn set_aim(aim: Aim) { @aim = aim }
-
 pub fn throw() {
-  chosen = @shown_aim
-  @grip = none
+  chosen = aiming.aim
+  aiming.let_go()
   if not @round.throw(chosen) { return }
-  @aim = chosen
+  aiming.set(chosen)
   @trail = []
   sounds.play_throw()
 }
 
-fn drop_pebble(x: F64) {
+pub fn drop_pebble(x: F64) {
   if @round.drop_pebble(x) { announce(:dropped_pebble(x)) }
 }
 
 pub fn drop_pebble_under_ball() { drop_pebble(@round.ball().position.x) }
 
 pub fn call_back() {
-  let_go()
+  aiming.let_go()
   @round.call_back()
-}
-
-pub fn press(pointer: Int, point: Vector) {
-  if @can_drop_pebble {
-    drop_pebble(point.x)
-  } else if @grip is none {
-    @grip = Grip { pointer, aim: Aim.toward(point) }
-  }
-}
-
-pub fn drag(pointer: Int, point: Vector) {
-  if @grip?.pointer == pointer { @grip = Grip { pointer, aim: Aim.toward(point) } }
-}
-
-pub fn release(pointer: Int) {
-  if @grip?.pointer != pointer { return }
-  if @is_calling_off { let_go() } else { throw() }
-}
-
-// Ends a drag without a throw.
-pub fn let_go() { @grip = none }
-
-// A button that's let go in another window is never reported.
-task let_go_on_leaving {
-  loop {
-    await Window.wait_for(["blur"])
-    let_go()
-  }
 }
 
 task keep_time {

@@ -1,5 +1,6 @@
 // Playing by the keyboard. One list feeds both the keys and the help.
 import widgets/shortcuts { Command, Listener }
+import ./aiming
 import ./game
 import ./sounds
 
@@ -36,7 +37,7 @@ pub fn press(event: KeyEvent) {
   if event.repeat and order is not :nudge(_, _) { return }
   match order {
     :act => if game.can_drop_pebble { game.drop_pebble_under_ball() } else { game.throw() }
-    :nudge(angle, power) => game.set_aim(game.shown_aim.nudged(angle, power))
+    :nudge(angle, power) => aiming.set(aiming.aim.nudged(angle, power))
     :call_back => game.call_back()
     :hint => game.ask_for_hint()
     :start_over => game.start_over()

@@ -1,9 +1,9 @@
 // The canvas, the loop that draws it, and the pointer.
 import browser
+import ./aiming
 import ./game
 import ./picture/backdrop { Backdrop }
 import ./picture/scene { Scene }
-import ./rules/aim { Aim }
 import ./rules/vector { Vector }
 import ./rules/world { height, width }
 
@@ -39,10 +39,26 @@ fn animate(canvas: HTMLCanvasElement) {
 }
 
 fn draw(pen: CanvasRenderingContext2D, backdrop: Backdrop) {
-  aim: Aim? = if game.is_calling_off { none } else { game.shown_aim }
-  Scene { round: game.round, aim, trail: game.trail, effects: game.effects, hint: game.hint }.draw(
-    pen, backdrop,
-  )
+  scene = Scene {
+    round: game.round,
+    aim: if aiming.is_calling_off { none } else { aiming.aim },
+    trail: game.trail,
+    effects: game.effects,
+    hint: game.hint,
+  }
+
+  scene.draw(pen, backdrop)
+}
+
+fn press(event: PointerEvent) {
+  if event.button != 0 { return }
+  point = point_of(event)
+  if game.can_drop_pebble { game.drop_pebble(point.x) } else { aiming.take_hold(event.id, point) }
+}
+
+fn release(event: PointerEvent) {
+  if not aiming.is_held_by(event.id) { return }
+  if aiming.is_calling_off { aiming.let_go() } else { game.throw() }
 }
 
 fn point_of(event: PointerEvent) -> Vector {
@@ -55,9 +71,9 @@ pub view Stage() {
     role="img"
     aria-label="A courtyard above a pool"
     on.mount={await animate(element)}
-    on.pointerdown={if event.button == 0 { game.press(event.id, point_of(event)) }}
-    on.pointermove={game.drag(event.id, point_of(event))}
-    on.pointerup={game.release(event.id)}
-    on.pointercancel={game.let_go()}
+    on.pointerdown={press(event)}
+    on.pointermove={aiming.move(event.id, point_of(event))}
+    on.pointerup={release(event)}
+    on.pointercancel={aiming.let_go()}
   ></canvas>
 }
