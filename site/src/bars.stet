@@ -116,7 +116,7 @@ view AimSliders() {
 
 // This is always the same button, so that it keeps the focus from one throw to the next.
 view MainButton() {
-  <button class="main-button" class.primary={@duty != :call_back} on.click={perform_duty()}>
+  <button class="main-button" class.primary={@duty != :call_back} on.click={perform_duty(event)}>
     {@duty.label}
   </button>
 }
@@ -138,11 +138,12 @@ live duty = if game.round.is_won() {
   Duty.throw
 }
 
-fn perform_duty() {
+fn perform_duty(event: PointerEvent) {
   match @duty {
     :throw => game.throw()
     :drop_pebble => game.drop_pebble_under_ball()
-    :call_back => game.call_back()
+    // The second half of a double click on Throw mustn't waste that throw.
+    :call_back => if event.click_count < 2 { game.call_back() }
     :go_on => game.go_on()
   }
 }

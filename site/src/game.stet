@@ -91,6 +91,8 @@ pub fn call_back() {
 }
 
 task keep_time {
+  run while @sheet is none or @round.is_won()
+
   var last_frame = await Window.next_frame(), ticks_due = 0.0
   loop {
     now = await Window.next_frame()

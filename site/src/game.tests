@@ -110,3 +110,20 @@ test "the last courtyard can be cleared by following its hint, and leads to a wi
   tab.click(css(".place"))
   expect tab.texts(css(".total")) == ["2 of 36 stars"]
 }
+
+test "a double click on Throw doesn't call the ball straight back" {
+  tab = open_game()
+  tab.double_click("Throw")
+  expect tally(tab)[2] == "1 throw" and tab.is_visible("Call back")
+}
+
+test "a throw waits while the help is open" {
+  tab = open_game()
+  helpers.throw(tab, 42, 68)
+  tab.press("?")
+  wait(5s)
+  tab.press("escape")
+  expect tally(tab) == ["0/2 suns", "0/1 moons", "1 throw"]
+  wait(2s)
+  expect tally(tab) == ["2/2 suns", "1/1 moons", "1 throw"]
+}
