@@ -84,3 +84,12 @@ test "a wish can be cleared and played again, and leaves no score" {
   expect place(tab) == title and tally(tab) == ["0/2 suns", "0/2 moons", "0 throws"]
   expect tab.stored(:local, "scores") is none
 }
+
+test "a courtyard's plan puts what's in the reflection below the waterline" {
+  tab = open_game()
+  tab.click(css(".place"))
+  plan = ".courtyards button:nth-child(2)"
+  expect tab.attribute(css("{plan} polygon"), "points") == "700,0 740,0 740,-340 700,-340"
+  expect tab.attribute(css("{plan} circle[cx='420'][fill='#e2670f']"), "cy") == "275"
+  expect tab.attribute(css("{plan} circle[cx='640']"), "cy") == "-304"
+}

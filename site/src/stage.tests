@@ -93,3 +93,31 @@ test "a reflected pillar that's hit shows for a moment in the empty air" {
   wait(1s)
   expect color_at(tab, 730.0, 165.0) == air
 }
+
+// Whether a dot of the glimpse is on the line between these two points, which are in the courtyard.
+fn shows_dot(tab: BrowserTab, from: (F64, F64), to: (F64, F64)) -> Bool {
+  List.filled_by(20, i => F64(i) / 20.0).any(part => {
+    color_at(tab, from.0 + (to.0 - from.0) * part, from.1 + (to.1 - from.1) * part).g < 80
+  })
+}
+
+test "the dots show the path of the aim that's set" {
+  tab = open_game()
+  expect not shows_dot(tab, (469.0, 276.0), (514.0, 281.0))
+  tab.type("Angle", "42")
+  tab.type("Power", "68")
+  wait(200ms)
+  expect shows_dot(tab, (469.0, 276.0), (514.0, 281.0))
+}
+
+test "a hint's ribbon follows the winning throw in both worlds, until the round starts over" {
+  tab = open_game()
+  (above, below) = (color_at(tab, 742.0, 219.0), color_at(tab, 742.0, -219.0))
+  tab.press("h")
+  wait(200ms)
+  expect color_at(tab, 742.0, 219.0).r < above.r - 40
+    and color_at(tab, 742.0, -219.0).r > below.r + 40
+  tab.press("r")
+  wait(200ms)
+  expect color_at(tab, 742.0, 219.0) == above
+}
