@@ -38,13 +38,17 @@ pub fn gong(world: World, center: Vector, size: F64) -> Stone {
 // A stone turned the ball. `speed` is how hard they met.
 pub data Hit { stone: Stone, point: Vector, speed: F64 }
 
+// A real stone always acts on a ball that touches it, and a reflected one acts just where the water
+// is calm.
+spec fn acts_on(stone: Stone, ball: Ball, water: Water) -> Bool {
+  stone.shape.contact(ball.position, radius) is some(contact)
+    and (stone.world == :courtyard or water.is_calm(contact.point.x))
+}
+
 // Bounces the ball off this stone, if it touches a part that's solid.
 fn Stone.deflect(self, edit ball: Ball, water: Water) -> Hit? {
   spec touch = @shape.contact((old ball).position, radius)
-
-  // A real stone always acts, and a reflected one acts exactly where the water is calm.
-  claim (result is not none)
-    == (touch is some(contact) and (@world == :courtyard or water.is_calm(contact.point.x)))
+  claim (result is not none) == acts_on(self, old ball, water)
   claim if result is some(hit) {
     identical(hit.stone, self) and touch is some(contact) and identical(hit.point, contact.point)
   }
@@ -65,6 +69,7 @@ pub spec fn is_in_plain_sight(hit: Hit, water: Water) -> Bool {
 // Bounces the ball off the stones of both worlds.
 pub fn deflect(edit ball: Ball, stones: [Stone], water: Water) -> List<Hit> {
   claim every hit in result { is_in_plain_sight(hit, water) }
+  claim result.is_empty() == every stone in stones { not acts_on(stone, old ball, water) }
 
   // No stone moves the ball without owning up to it.
   claim if result.is_empty() { identical(ball, old ball) }
