@@ -21,12 +21,19 @@ pub type Round {
   pub readonly is_hinted: Bool = false,
   pub readonly pebbles: Size,
   pub readonly ticks: Int = 0,
-  // The courtyard's own stones, and the lion's ledge.
   solids: List<Stone>,
 }
   claim @prizes.all == @courtyard.prizes
+  claim identical(@solids, stones_in(@courtyard))
+
+// The stones that the picture shows: the courtyard's own, and the lion's ledge. The ledge's
+// reflection is left out, since the real one is in just the same place.
+pub spec fn stones_in(courtyard: Courtyard) -> [Stone] { courtyard.stones + [ledge(:courtyard)] }
 
 pub fn Round.new(courtyard: Courtyard) -> Round {
+  claim identical(result.courtyard, courtyard)
+  claim result.prizes.collected.is_empty()
+
   Round {
     courtyard,
     prizes: Prizes(courtyard.prizes),
@@ -54,7 +61,7 @@ pub fn Round.is_flying(self) -> Bool { @phase is :flying(_) }
 pub fn Round.throw(edit self, aim: Aim) -> Bool {
   claim result == (old self).can_throw()
   claim if result { @throws == old @throws + 1 } else { identical(self, old self) }
-  claim identical(@prizes, old @prizes)
+  claim identical(@prizes, old @prizes) and identical(@courtyard, old @courtyard)
 
   if not @can_throw() { return false }
   @phase = :flying(Flight(aim))
@@ -64,7 +71,7 @@ pub fn Round.throw(edit self, aim: Aim) -> Bool {
 
 // The first hint counts as a throw.
 pub fn Round.take_hint(edit self) {
-  claim identical(@prizes, old @prizes)
+  claim identical(@prizes, old @prizes) and identical(@courtyard, old @courtyard)
 
   if not @is_hinted { @throws += 1 }
   @is_hinted = true
@@ -72,7 +79,7 @@ pub fn Round.take_hint(edit self) {
 
 // Ends the throw early. What it has collected is kept.
 pub fn Round.call_back(edit self) {
-  claim identical(@prizes, old @prizes)
+  claim identical(@prizes, old @prizes) and identical(@courtyard, old @courtyard)
 
   if @phase is :flying(flight) { @phase = :returning(flight, returning_ticks) }
 }
@@ -81,7 +88,7 @@ pub fn Round.call_back(edit self) {
 pub fn Round.drop_pebble(edit self, x: F64) -> Bool {
   claim result == ((old self).is_flying() and old @pebbles > 0)
   claim if result { @pebbles == old @pebbles - 1 } else { identical(self, old self) }
-  claim identical(@prizes, old @prizes)
+  claim identical(@prizes, old @prizes) and identical(@courtyard, old @courtyard)
 
   if not @is_flying() or @pebbles == 0 { return false }
   @pebbles -= 1
@@ -92,6 +99,9 @@ pub fn Round.drop_pebble(edit self, x: F64) -> Bool {
 // Lets one tick pass, and returns what happened in it.
 pub fn Round.tick(edit self) -> List<Event> {
   claim are_fair(result, @water)
+
+  // The stones are painted just once, so they mustn't change.
+  claim identical(@courtyard, old @courtyard)
 
   // A prize is collected just when a flying ball of its own world is on it, and then stays so.
   claim if (old self).is_flying() {
