@@ -2,9 +2,9 @@
 import ./aim { Aim }
 import ./ball { Ball, radius, ticks_a_second }
 import ./prize { Prize }
-import ./stone { Hit, Stone, is_in_plain_sight }
+import ./stone { Hit, Stone, acts_in_turn, deflected, is_in_plain_sight }
 import ./vector { Vector }
-import ./water { Water }
+import ./water { Band, Water }
 
 pub const longest_ticks = 15 * ticks_a_second
 
@@ -41,6 +41,30 @@ pub spec fn are_fair(events: [Event], water: Water) -> Bool {
   }
 }
 
+// Where a tick takes the ball before the stones have their turn. It falls, and may skip.
+pub spec fn drifted(ball: Ball) -> Ball {
+  var next = ball
+  next.fall()
+  if next.position.y <= radius and next.velocity.y < 0.0 { _ = skip(edit next) }
+  next
+}
+
+// Where a tick takes the ball among these stones, if it leaves these blurs to be drawn.
+pub spec fn moved(ball: Ball, stones: [Stone], blurs: [Band]) -> Ball {
+  var next = deflected(drifted(ball), stones, blurs)
+  _ = next.keep_in_bounds()
+  next
+}
+
+// Whether each stone that the ball touched at a solid part is reported as hit.
+pub spec fn reports_each_hit(events: [Event], ball: Ball, stones: [Stone], blurs: [Band]) -> Bool {
+  every i, stone in stones {
+    if acts_in_turn(drifted(ball), stones, i, blurs) {
+      any event in events { event is :hit(hit) and identical(hit.stone, stone) }
+    }
+  }
+}
+
 pub type Flight {
   pub readonly ball: Ball,
   pub readonly ticks: Int = 0,
@@ -58,6 +82,8 @@ pub fn Flight.is_over(self) -> Bool {
 // Lets one tick pass. The stones come after all that changes the water, so that they go by the
 // water that's then drawn.
 pub fn Flight.advance(edit self, stones: [Stone], edit water: Water) -> List<Event> {
+  claim identical(@ball, moved(old @ball, stones, water.blurs()))
+  claim reports_each_hit(result, old @ball, stones, water.blurs())
   claim are_fair(result, water)
 
   var ball = @ball, events = List<Event>()

@@ -2,7 +2,7 @@
 import ./aim { Aim, paw }
 import ./ball { Ball, ticks_a_second }
 import ./courtyard { Courtyard, drip_ticks, ledge }
-import ./flight { Event, Flight, are_fair }
+import ./flight { Event, Flight, are_fair, moved, reports_each_hit }
 import ./prize { Prize, Prizes }
 import ./stone { Stone }
 import ./water { Water }
@@ -98,6 +98,11 @@ pub fn Round.drop_pebble(edit self, x: F64) -> Bool {
 
 // Lets one tick pass, and returns what happened in it.
 pub fn Round.tick(edit self) -> List<Event> {
+  // A flying ball goes by the stones that are drawn, and by the blurs that this tick leaves.
+  spec start = (old self).ball()
+  spec stones = stones_in(old @courtyard)
+  claim if (old self).is_flying() { identical(@ball(), moved(start, stones, @water.blurs())) }
+  claim if (old self).is_flying() { reports_each_hit(result, start, stones, @water.blurs()) }
   claim are_fair(result, @water)
 
   // The stones are painted just once, so they mustn't change.

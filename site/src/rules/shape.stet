@@ -2,7 +2,8 @@
 import ./vector { Vector }
 
 // A polygon is convex, and its corners go round counterclockwise.
-pub type Shape = disc(center: Vector, radius: F64) | polygon(corners: List<Vector>)
+pub type Shape = disc(center: Vector, radius: F64) | polygon(corners: Corners)
+pub type Corners = List<Vector> where it.size >= 3
 
 // `point` is the part of the shape that's nearest to the ball's center. Moving the ball by `depth`
 // along `normal` takes it clear.
@@ -10,6 +11,8 @@ pub data Contact { point: Vector, normal: Vector, depth: F64 }
 
 // Where a ball with this center and radius overlaps the shape, if it does.
 pub fn Shape.contact(self, center: Vector, radius: F64) -> Contact? {
+  claim never panics
+
   match self {
     :disc(middle, size) => {
       gap = middle.distance_to(center) - size

@@ -2,7 +2,7 @@
 import ./ball { Ball, radius }
 import ./shape { Shape }
 import ./vector { Vector, at }
-import ./water { Water }
+import ./water { Band, Water }
 import ./world { World }
 
 pub table Kind | springiness: F64 {
@@ -38,22 +38,44 @@ pub fn gong(world: World, center: Vector, size: F64) -> Stone {
 // A stone turned the ball. `speed` is how hard they met.
 pub data Hit { stone: Stone, point: Vector, speed: F64 }
 
-// A real stone always acts on a ball that touches it, and a reflected one acts just where the water
-// is calm.
-spec fn acts_on(stone: Stone, ball: Ball, water: Water) -> Bool {
+// A real stone always acts on a ball that touches it, and a reflected one acts just where it's
+// outside all of the `blurs` that are drawn.
+pub spec fn acts_on(stone: Stone, ball: Ball, blurs: [Band]) -> Bool {
   stone.shape.contact(ball.position, radius) is some(contact)
-    and (stone.world == :courtyard or water.is_calm(contact.point.x))
+    and (stone.world == :courtyard or every band in blurs { not band.covers(contact.point.x) })
+}
+
+// The ball once it has bounced off this stone, which is the same whichever world that's in.
+pub spec fn bounced(ball: Ball, stone: Stone) -> Ball {
+  contact = stone.shape.contact(ball.position, radius) else return ball
+  var clear = Ball { ..ball, position: ball.position + contact.normal * contact.depth }
+  _ = clear.rebound(contact.normal, stone.kind.springiness)
+  clear
+}
+
+// The ball once each of these stones has had its turn.
+pub spec fn deflected(ball: Ball, stones: [Stone], blurs: [Band]) -> Ball {
+  last = stones.last() else return ball
+  arriving = deflected(ball, stones[..stones.size - 1], blurs)
+  if acts_on(last, arriving, blurs) { bounced(arriving, last) } else { arriving }
+}
+
+// Whether the stone at `index` acts on the ball, as the stones before it have left that.
+pub spec fn acts_in_turn(ball: Ball, stones: [Stone], index: Int, blurs: [Band]) -> Bool {
+  require 0 <= index < stones.size
+
+  acts_on(stones[index], deflected(ball, stones[..index], blurs), blurs)
 }
 
 // Bounces the ball off this stone, if it touches a part that's solid.
 fn Stone.deflect(self, edit ball: Ball, water: Water) -> Hit? {
   spec touch = @shape.contact((old ball).position, radius)
-  claim (result is not none) == acts_on(self, old ball, water)
+  claim (result is not none) == acts_on(self, old ball, water.blurs())
   claim if result is some(hit) {
     identical(hit.stone, self) and touch is some(contact) and identical(hit.point, contact.point)
   }
 
-  claim if result is none { identical(ball, old ball) }
+  claim identical(ball, if result is none { old ball } else { bounced(old ball, self) })
 
   contact = try @shape.contact(ball.position, radius)
   if @world == :reflection and not water.is_calm(contact.point.x) { return none }
@@ -68,8 +90,15 @@ pub spec fn is_in_plain_sight(hit: Hit, water: Water) -> Bool {
 
 // Bounces the ball off the stones of both worlds.
 pub fn deflect(edit ball: Ball, stones: [Stone], water: Water) -> List<Hit> {
+  claim identical(ball, deflected(old ball, stones, water.blurs()))
   claim every hit in result { is_in_plain_sight(hit, water) }
-  claim result.is_empty() == every stone in stones { not acts_on(stone, old ball, water) }
+  claim every i, stone in stones {
+    if acts_in_turn(old ball, stones, i, water.blurs()) {
+      any hit in result { identical(hit.stone, stone) }
+    }
+  }
+
+  claim result.is_empty() == every stone in stones { not acts_on(stone, old ball, water.blurs()) }
 
   // No stone moves the ball without owning up to it.
   claim if result.is_empty() { identical(ball, old ball) }
