@@ -56,6 +56,40 @@ pub spec fn moved(ball: Ball, stones: [Stone], blurs: [Band]) -> Ball {
   next
 }
 
+// Nothing that's shown blurred disturbs a throw: the tick goes as if that stone weren't there.
+pub proof fn a_blurred_stone_is_as_good_as_gone(
+  ball: Ball,
+  earlier: [Stone],
+  stone: Stone,
+  later: [Stone],
+  blurs: [Band],
+) {
+  spec arriving = deflected(drifted(ball), earlier, blurs)
+
+  require stone.world == :reflection
+  require if stone.shape.contact(arriving.position, radius) is some(contact) {
+    any band in blurs { band.left <= contact.point.x <= band.right }
+  }
+
+  claim identical(
+    moved(ball, earlier + [stone] + later, blurs),
+    moved(ball, earlier + later, blurs),
+  )
+}
+
+// No splash lets a ball through a real stone.
+pub proof fn blurs_leave_real_stones_solid(ball: Ball, stones: [Stone], blurs: [Band]) {
+  require every stone in stones { stone.world == :courtyard }
+
+  claim identical(moved(ball, stones, blurs), moved(ball, stones, []))
+}
+
+// Over a calm pool, a reflected stone turns the ball exactly as a real one would.
+pub proof fn a_calm_reflection_is_as_good_as_real(ball: Ball, stones: [Stone]) {
+  spec made_real = stones.map(stone => Stone { ..stone, world: :courtyard })
+  claim identical(moved(ball, stones, []), moved(ball, made_real, []))
+}
+
 // Whether each stone that the ball touched at a solid part is reported as hit.
 pub spec fn reports_each_hit(events: [Event], ball: Ball, stones: [Stone], blurs: [Band]) -> Bool {
   every i, stone in stones {
