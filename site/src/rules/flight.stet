@@ -120,6 +120,11 @@ pub fn Flight.advance(edit self, stones: [Stone], edit water: Water) -> List<Eve
   claim reports_each_hit(result, old @ball, stones, water.blurs())
   claim are_fair(result, water)
 
+  // The ball can't open stones for itself. It has to splash, or be in one that's already blurred.
+  claim identical(water, old water)
+    or stone.is_passing_through(drifted(old @ball), stones, old water)
+    or any event in result { event is :skipped(_) | :sank(_) }
+
   var ball = @ball, events = List<Event>()
   ball.fall()
   if ball.position.y <= radius and ball.velocity.y < 0.0 {

@@ -26,6 +26,16 @@ pub proof fn is_out_of_the_other_balls_reach(prize: Prize, ball: Ball) {
   claim not prize.is_touched_by(prize.world.other(), ball)
 }
 
+// Its own ball takes a prize that's plainly under it, and none that's plainly clear of it.
+pub proof fn is_within_its_own_balls_reach(prize: Prize, ball: Ball) {
+  require ball.is_in_bounds()
+
+  spec across = (ball.position.x - F64(prize.x)).abs()
+  spec up = (ball.position.y - F64(prize.height)).abs()
+  claim if across <= 22.0 and up <= 22.0 { prize.is_touched_by(prize.world, ball) }
+  claim if across >= 33.0 or up >= 33.0 { not prize.is_touched_by(prize.world, ball) }
+}
+
 pub type Prizes {
   pub readonly all: List<Prize>,
   pub readonly waiting: List<Prize>,

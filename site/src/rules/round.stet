@@ -6,6 +6,7 @@ import ./flight { Event, Flight, are_fair, moved, reports_each_hit }
 import ./prize { Prize, Prizes }
 import ./stone { Stone }
 import ./water { Water }
+import ./world { width }
 
 // The pause before the ball is back. It keeps a late tap for a pebble from starting a throw.
 pub const returning_ticks = ticks_a_second * 3 / 5
@@ -88,6 +89,7 @@ pub fn Round.call_back(edit self) {
 pub fn Round.drop_pebble(edit self, x: F64) -> Bool {
   claim result == ((old self).is_flying() and old @pebbles > 0)
   claim if result { @pebbles == old @pebbles - 1 } else { identical(self, old self) }
+  claim if result and 0.0 <= x <= width { not @water.is_calm(x) }
   claim identical(@prizes, old @prizes) and identical(@courtyard, old @courtyard)
 
   if not @is_flying() or @pebbles == 0 { return false }

@@ -113,6 +113,11 @@ pub fn deflect(edit ball: Ball, stones: [Stone], water: Water) -> List<Hit> {
 
 // Whether the ball is on its way through a reflected stone that a blur has opened.
 pub fn is_passing_through(ball: Ball, stones: [Stone], water: Water) -> Bool {
+  claim result == any stone in stones {
+    stone.shape.contact(ball.position, radius) is not none
+      and not acts_on(stone, ball, water.blurs())
+  }
+
   stones.any(stone => {
     if stone.world == :courtyard { return false }
     stone.shape.contact(ball.position, radius) is some(contact)

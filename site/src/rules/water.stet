@@ -2,7 +2,8 @@
 //
 // A blur covers a band of the reflection from top to bottom. `Water.blurs` lists those bands for
 // the picture, and `Water.is_calm` answers the stones from the same list.
-import ./ball { ticks_a_second }
+import ./ball { radius, ticks_a_second }
+import ./world { width }
 
 // How far a splash spreads to each side, and how long it lasts.
 pub const splash_reach = 190.0
@@ -50,9 +51,22 @@ pub fn Water.blurs(self) -> List<Band> {
 
 pub fn Water.is_calm(self, x: F64) -> Bool { not @blurs().any(band => band.covers(x)) }
 
-pub fn Water.splash(edit self, x: F64) { @splashes.push(Splash { x }) }
+pub fn Water.splash(edit self, x: F64) {
+  claim if 0.0 <= x <= width { not @is_calm(x) }
 
-pub fn Water.stir(edit self, x: F64) { @wake = Wake { x, ticks_left: wake_ticks } }
+  @splashes.push(Splash { x })
+}
+
+pub fn Water.stir(edit self, x: F64) {
+  // A wake covers the whole of a ball whose center is at `x`.
+  claim if 0.0 <= x <= width {
+    every spot: F64 {
+      if x - radius <= spot <= x + radius { not @is_calm(spot) }
+    }
+  }
+
+  @wake = Wake { x, ticks_left: wake_ticks }
+}
 
 // Lets one tick pass.
 pub fn Water.settle(edit self) {
