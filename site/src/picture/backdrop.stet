@@ -32,6 +32,11 @@ pub fn Backdrop.draw(self, pen: Pen, world: World) {
 }
 
 fn paint_world(pen: Pen, courtyard: Courtyard, world: World) {
+  // It paints each of this world's stones, and no other stone but the ledge.
+  spec due = courtyard.stones.filter(stone => stone.world == world) + [ledge(world)]
+  claim stones.draw.calls.size == due.size
+  claim before stones.draw(_, drawn) { identical(due.get(stones.draw.calls.size), some(drawn)) }
+
   scenery.paint(pen, world, seed_of(courtyard))
   own = courtyard.stones.filter(stone => stone.world == world)
   for stone in own { stones.draw_cords(pen, stone) }

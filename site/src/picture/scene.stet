@@ -25,6 +25,27 @@ pub data Scene {
 }
 
 pub fn Scene.draw(self, pen: Pen, backdrop: Backdrop) {
+  // It draws two balls, and both are given the same place: the ball's own, until it sinks.
+  claim pieces.draw_ball.calls.size == 2
+  claim before pieces.draw_ball(_, position) {
+    every pieces.draw_ball(_, other) returned _ { identical(position, other) }
+  }
+
+  claim before pieces.draw_ball(_, position) {
+    identical(position, @round.ball().position)
+      or (@round.phase is :returning(flight, _) and flight.has_sunk)
+  }
+
+  // The blurs that are drawn are all of those that the stones go by, and no others.
+  claim pool.draw_blurs.calls.size == 1
+  claim before pool.draw_blurs(_, bands, _, _) { identical(bands, @round.water.blurs()) }
+
+  // The prizes that are drawn are the waiting ones, each once.
+  claim pieces.draw_prize.calls.size == @round.prizes.waiting.size
+  claim before pieces.draw_prize(_, prize, _) {
+    @round.prizes.waiting.get(pieces.draw_prize.calls.size) == prize
+  }
+
   sharpness = F64(pen.canvas.width) / width
   pen.set_transform(sharpness, 0, 0, -sharpness, 0, height * sharpness)
   pen.line_cap = :round
