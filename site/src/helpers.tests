@@ -13,17 +13,26 @@ pub fn color_at(tab: BrowserTab, x: F64, y: F64) -> TestColor {
   tab.color_at(css("canvas"), across, down)
 }
 
-fn shows(tab: BrowserTab, x: F64, y: F64, color: (Int, Int, Int)) -> Bool {
-  seen = color_at(tab, x, y)
+fn is_near(seen: TestColor, color: (Int, Int, Int)) -> Bool {
   (seen.r - color.0).abs() + (seen.g - color.1).abs() + (seen.b - color.2).abs() < 24
 }
 
-pub fn shows_ball(tab: BrowserTab, x: F64, y: F64) -> Bool { shows(tab, x, y, (227, 52, 47)) }
-pub fn shows_sun(tab: BrowserTab, x: F64, y: F64) -> Bool { shows(tab, x, y, (255, 194, 31)) }
+pub fn is_ball_red(seen: TestColor) -> Bool { is_near(seen, (227, 52, 47)) }
+pub fn is_sun_gold(seen: TestColor) -> Bool { is_near(seen, (255, 194, 31)) }
+pub fn is_moon_white(seen: TestColor) -> Bool { is_near(seen, (244, 248, 255)) }
+
+// The ball's red, the cream of its seams, or a blend of the two.
+pub fn is_ball_or_seam(seen: TestColor) -> Bool {
+  cream = (seen.g - 52).clamp(0, 191)
+  is_near(seen, (227 + 28 * cream / 191, 52 + cream, 47 + 167 * cream / 191))
+}
+
+pub fn shows_ball(tab: BrowserTab, x: F64, y: F64) -> Bool { is_ball_red(color_at(tab, x, y)) }
+pub fn shows_sun(tab: BrowserTab, x: F64, y: F64) -> Bool { is_sun_gold(color_at(tab, x, y)) }
 
 // This looks at the thick of the crescent.
 pub fn shows_moon(tab: BrowserTab, x: F64, y: F64) -> Bool {
-  shows(tab, x - 13.0, y + 5.0, (244, 248, 255))
+  is_moon_white(color_at(tab, x - 13.0, y + 5.0))
 }
 
 pub fn point_at(tab: BrowserTab, x: F64, y: F64) {

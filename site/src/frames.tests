@@ -1,0 +1,111 @@
+// Holds every frame of a throw to the rules, by reading the canvas's pixels.
+import math { tau }
+import test_tabs
+import ./helpers { is_ball_or_seam, is_ball_red, is_moon_white, is_sun_gold, shows_moon, tally }
+import ./rules/aim { Aim }
+import ./rules/prize { Prize }
+import ./rules/round { returning_ticks }
+import ./rules/vector { Vector, at }
+import ./rules/world { World }
+import ./twin { Twin }
+
+with test_tabs
+
+// Lets a frame pass, and checks all that it shows.
+fn watch_frame(edit twin: Twin) {
+  twin.next_frame()
+  faults = ball_faults(twin) + prize_faults(twin)
+  expect (twin.round.ticks, faults) == (twin.round.ticks, [])
+}
+
+fn watch_until_ready(edit twin: Twin) {
+  while twin.round.phase is not :ready { watch_frame(edit twin) }
+}
+
+fn ball_faults(twin: Twin) -> List<Text> {
+  center = twin.round.ball().position
+  var is_due = true
+  if twin.round.phase is :returning(_, ticks_left) {
+    // A ball that's fading has no color to know it by.
+    if ticks_left > returning_ticks * 2 / 3 { return [] }
+    is_due = false
+  }
+
+  wrong = World.all.filter(world => is_ball_at(twin, world, center) != is_due)
+  wrong.map(world => "the {world.name}'s ball is wrong at ({center.x}, {center.y})")
+}
+
+// A ball that's three units out of place fails this. The waterline may hide the lowest of its rim.
+fn is_ball_at(twin: Twin, world: World, center: Vector) -> Bool {
+  turns = List.filled_by(8, i => F64(i) * tau / 8.0)
+  rim = turns.map(turn => center + at(turn.cos(), turn.sin()) * 10.0)
+  is_ball_red(twin.color_at(world, center))
+    and rim.all(point => point.y < 6.0 or is_ball_or_seam(twin.color_at(world, point)))
+}
+
+fn prize_faults(twin: Twin) -> List<Text> {
+  var faults = List<Text>()
+  prizes = twin.round.prizes
+  for prize in prizes.all {
+    if is_obscured(twin, prize) { continue }
+    for world in World.all {
+      if is_prize_in(twin, world, prize) != (world == prize.world and prizes.waiting.has(prize)) {
+        faults.push("the prize at ({prize.x}, {prize.height}) is wrong in the {world.name}")
+      }
+    }
+  }
+
+  counts = [(World.courtyard, "suns"), (World.reflection, "moons")].map(((world, noun)) => {
+    total = prizes.all.count(prize => prize.world == world)
+    "{total - prizes.waiting.count(prize => prize.world == world)}/{total} {noun}"
+  })
+
+  if tally(twin.tab)[..2] != counts { faults.push("the tally isn't {counts.join(", ")}") }
+  faults
+}
+
+// The ball's glow tints a prize that's near, and one that's collected takes 64 ticks to fade.
+fn is_obscured(twin: Twin, prize: Prize) -> Bool {
+  twin.round.ball().position.distance_to(prize.position()) < 46.0
+    or twin.history.any(
+      ((tick, event)) => event == :collected(prize) and twin.round.ticks - tick < 64
+    )
+}
+
+fn is_prize_in(twin: Twin, world: World, prize: Prize) -> Bool {
+  if prize.world == :courtyard { return is_sun_gold(twin.color_at(world, prize.position())) }
+
+  // This is the thick of the crescent, which is drawn the right way up in the picture.
+  thick = at(-13.0, if world == :courtyard { 5.0 } else { -5.0 })
+  is_moon_white(twin.color_at(world, prize.position() + thick))
+}
+
+test "every frame of each courtyard's winning throw shows what the rules say" {
+  set_time_limit(120s)
+  var twin = Twin(each(1..=12))
+  solution = twin.round.courtyard.solution
+  while twin.round.ticks < solution.delay { twin.next_frame() }
+  twin.throw(solution.aim)
+  thrown_at = twin.round.ticks
+  for tick in solution.pebbles {
+    while twin.round.ticks - thrown_at < tick - 8 { watch_frame(edit twin) }
+    twin.drop_pebble_under_ball()
+  }
+
+  while twin.round.is_flying() and not twin.round.is_won() { watch_frame(edit twin) }
+  expect twin.round.is_won()
+
+  // The last prize has to go too.
+  for _ in 0..4 { watch_frame(edit twin) }
+}
+
+test "a collected moon stays gone in the next throw, and the others stay where they were" {
+  set_time_limit(120s)
+  var twin = Twin(2)
+  for _ in 0..2 {
+    twin.throw(Aim { angle: -10, power: 70 })
+    watch_until_ready(edit twin)
+    expect tally(twin.tab)[..2] == ["0/2 suns", "1/2 moons"]
+    expect not shows_moon(twin.tab, 420.0, -82.0) and shows_moon(twin.tab, 640.0, -304.0)
+  }
+}
