@@ -21,6 +21,9 @@ pub fn is_ball_red(seen: TestColor) -> Bool { is_near(seen, (227, 52, 47)) }
 pub fn is_sun_gold(seen: TestColor) -> Bool { is_near(seen, (255, 194, 31)) }
 pub fn is_moon_white(seen: TestColor) -> Bool { is_near(seen, (244, 248, 255)) }
 
+// A reflected stone is pale where it's solid, and hardly shows where it's blurred.
+pub fn is_marble(seen: TestColor) -> Bool { seen.r + seen.g + seen.b > 470 }
+
 // The ball's red, the cream of its seams, or a blend of the two.
 pub fn is_ball_or_seam(seen: TestColor) -> Bool {
   cream = (seen.g - 52).clamp(0, 191)

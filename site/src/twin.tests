@@ -20,6 +20,8 @@ pub type Twin {
   pub readonly round: Round,
   // What has happened so far, and at which tick.
   pub readonly history: List<(Int, Event)> = [],
+  // Where the ball has been at each tick of the latest throw.
+  pub readonly trail: List<Vector> = [],
   ticks_due: F64 = 0.0,
   // The screen's pixels in a unit of the picture.
   scale: F64,
@@ -33,19 +35,27 @@ pub fn Twin.new(number: Int) -> Twin {
   round = Round(courtyards.all[number - 1])
   helpers.choose(tab, Place.listed(number - 1).title(round.courtyard.name))
 
-  // The first frame after a dialog only starts the page's clock.
-  wait(frame_time)
-  Twin { tab, round, scale: tab.bounding_box(css("canvas")).width / 1200.0 }
+  var twin = Twin { tab, round, scale: tab.bounding_box(css("canvas")).width / 1200.0 }
+
+  // It takes a frame for the canvas to show the new courtyard.
+  twin.next_frame()
+  twin
 }
 
 pub fn Twin.throw(edit self, aim: Aim) {
   helpers.throw(@tab, aim.angle, aim.power)
   expect @round.throw(aim)
+  @trail = []
 }
 
 pub fn Twin.drop_pebble_under_ball(edit self) {
   @tab.click("Drop pebble")
   expect @round.drop_pebble(@round.ball().position.x)
+}
+
+pub fn Twin.drop_pebble(edit self, x: F64) {
+  helpers.tap_at(@tab, x, 100.0)
+  expect @round.drop_pebble(x)
 }
 
 pub fn Twin.next_frame(edit self) {
@@ -54,6 +64,7 @@ pub fn Twin.next_frame(edit self) {
   @ticks_due += ticks_a_frame * (if is_slowed { pebble_tempo } else { 1.0 })
   while @ticks_due >= 1.0 {
     for event in @round.tick() { @history.push((@round.ticks, event)) }
+    if @round.is_flying() { @trail.push(@round.ball().position) }
     @ticks_due -= 1.0
   }
 }
