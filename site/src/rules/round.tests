@@ -66,3 +66,10 @@ test "a pebble opens a trapdoor under a ball that rests on a reflected slab" {
   _ = wait_until_ready(edit round)
   expect round.is_won()
 }
+
+test "the lion's ledge turns a ball that comes back to it, even under a blur" {
+  var round = Round(Courtyard { ..yard([]), stones: [stone.pillar(:courtyard, 260.0, 0.0, 380.0)] })
+  expect round.throw(Aim { angle: 0, power: 40 }) and round.drop_pebble(100.0)
+  events = wait_until_ready(edit round)
+  expect events.any(event => event is :hit(hit) and hit.stone == ledge(:courtyard))
+}

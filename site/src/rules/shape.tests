@@ -50,3 +50,19 @@ test "contact with a wedge agrees with a walk round its edge" (across: u8, up: u
     expect distance > 12.9
   }
 }
+
+test "contact with a disc is at its nearest point, and leads just clear of it" (
+  across: i8,
+  up: i8,
+) {
+  (middle, size) = (at(500.0, 200.0), 48.0)
+  center = middle + at(F64(across), F64(up)) * 0.55
+  distance = max(center.distance_to(middle) - size, 0.0)
+  if Shape.disc(middle, size).contact(center, 13.0) is some(contact) {
+    expect distance < 13.0 and contact.point.distance_to(center).is_near(distance, 1e-9)
+    expect contact.point.distance_to(middle) <= size + 1e-9
+    expect (center + contact.normal * contact.depth).distance_to(middle).is_near(61.0, 1e-9)
+  } else {
+    expect distance >= 13.0
+  }
+}
