@@ -41,6 +41,35 @@ test "in flight the two balls are mirror images, and a collected prize has gone"
   expect not shows_sun(tab, 400.0, 262.0) and shows_sun(tab, 800.0, 164.0)
 }
 
+// The leftmost and the rightmost that a fading ball's red shows, at this height and near `x`.
+fn fading_span(tab: BrowserTab, x: F64, y: F64) -> (F64, F64) {
+  red = List.filled_by(60, i => x - 30.0 + F64(i)).filter(across => {
+    seen = color_at(tab, across, y)
+
+    // This leaves out the ball's dark rim, whether the day or the night shows through it.
+    seen.r - seen.g > 110
+  })
+
+  [left, .., right] = red else panic("there's no ball there")
+  (left, right)
+}
+
+test "the two balls are still mirror images as they sink" {
+  tab = open_tab("/")
+
+  // This throw sinks at 313, and its button changes back as it does.
+  throw(tab, 0, 20)
+  wait(600ms)
+  for _ in 0..10 {
+    if tab.is_visible("Call back") { wait(16ms) }
+  }
+
+  wait(32ms)
+  (above, below) = (fading_span(tab, 313.0, 9.0), fading_span(tab, 313.0, -9.0))
+  expect above.0.is_near(below.0, 1.5) and above.1.is_near(below.1, 1.5)
+  expect (above.0 + above.1).is_near(2.0 * 313.0, 4.0)
+}
+
 // A reflected stone is pale where it's solid, and hardly shows where it's blurred.
 fn shows_marble(tab: BrowserTab, x: F64, y: F64) -> Bool { color_at(tab, x, y).g > 200 }
 
