@@ -9,6 +9,10 @@ pub type Corners = List<Vector> where it.size >= 3
 // along `normal` takes it clear.
 pub data Contact { point: Vector, normal: Vector, depth: F64 }
 
+// A center that's no further than this outside a side counts as on it, since the direction from
+// the side to the center would be mostly rounding error.
+const hair = 1e-9
+
 // Where a ball with this center and radius overlaps the shape, if it does.
 pub fn Shape.contact(self, center: Vector, radius: F64) -> Contact? {
   claim never panics
@@ -35,7 +39,7 @@ fn polygon_contact(corners: [Vector], center: Vector, radius: F64) -> Contact? {
   }
 
   clearance = nearest.clearance(center)
-  if clearance <= 0.0 {
+  if clearance <= hair {
     return Contact { point: center, normal: nearest.normal, depth: radius - clearance }
   }
 

@@ -19,6 +19,15 @@ test "a ball that's inside is led out by the nearest side" {
     == Contact { point: at(50.0, 95.0), normal: at(0.0, 1.0), depth: 15.0 }
 }
 
+test "a ball whose center is right on a slope is led out squarely" {
+  // Rounding puts some of these a hair outside the slope, such as (21.6, 9).
+  for step in 0..17 {
+    center = at(F64(61 + step * 6) * 0.6 - 15.0, F64(80 + step * 5) * 0.3 - 15.0)
+    contact = wedge.contact(center, 13.0) else panic("the ball is half in the wedge")
+    expect contact.normal.distance_to(at(-5.0, 12.0) / 13.0) < 1e-9
+  }
+}
+
 test "a disc is met along its radius" {
   disc = Shape.disc(at(50.0, 50.0), 20.0)
   expect disc.contact(at(50.0, 76.0), 10.0)
