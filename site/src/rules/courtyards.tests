@@ -38,6 +38,15 @@ test "no prize is buried in a stone, and no two courtyards share a name" {
   }
 }
 
+test "a ball that meets the side of the moon cage squarely comes back, even at its floor" {
+  var round = Round(the_moon_cage)
+  expect round.throw(Aim { angle: 10, power: 75 })
+  while round.is_flying() and round.tick().is_empty() {}
+
+  // It arrives at 665 a second across, and a slab gives back half.
+  expect round.ball().position.y.is_near(105.0, 5.0) and round.ball().velocity.x < -330.0
+}
+
 type Place = Int where 0 <= it < 12
 data Pebble { tick: u8, across: u8 }
 
