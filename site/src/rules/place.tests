@@ -1,9 +1,12 @@
 // What has to hold wherever the game is played, in a listed courtyard or a wished one.
+import math { tau }
 import ./aim { Aim }
-import ./ball { radius, ticks_a_second }
+import ./ball { Ball, radius, ticks_a_second }
 import ./courtyard { ledge }
 import ./round { Round }
-import ./stone { Stone }
+import ./stone { Stone, deflect }
+import ./vector { Vector, at }
+import ./water { Water }
 
 type Index = Int where 0 <= it < 12
 type Number = Int where 1 <= it <= 9999
@@ -34,6 +37,59 @@ test "each listed stone is convex, and its corners go round counterclockwise" {
 
 test "each wished stone is convex, and its corners go round counterclockwise" (number: Number) {
   expect wishing.wish(number).stones.all(is_convex_and_counterclockwise)
+}
+
+// The fastest ball gets about this far into a stone in one tick.
+const deepest_arrival = 4.0
+
+fn depth_in(stone: Stone, center: Vector) -> F64 {
+  stone.shape.contact(center, radius)?.depth else 0.0
+}
+
+// Whether a ball that arrives here bounces off a point that's hidden in a joint, where another
+// stone's face is nearer to it.
+fn meets_a_hidden_point(stones: [Stone], center: Vector) -> Bool {
+  var ball = Ball { position: center }
+  if not ball.is_in_bounds() or stones.any(stone => depth_in(stone, center) > deepest_arrival) {
+    return false
+  }
+
+  hits = deflect(edit ball, stones, Water())
+  hit = hits.first() else return false
+  stones.any(other => {
+    other.shape.contact(hit.point, 0.01) is not none
+      and depth_in(other, center) > depth_in(hit.stone, center) + 0.01
+  })
+}
+
+// The corners that would turn a ball though the picture shows none there, over calm water or a
+// blur.
+fn hidden_corners(courtyard: Courtyard) -> List<Vector> {
+  all = courtyard.stones + [ledge(:courtyard)]
+  real = all.filter(stone => stone.world == :courtyard)
+  ring = List.filled_by(72, i => at((F64(i) * tau / 72.0).cos(), (F64(i) * tau / 72.0).sin()))
+  var hidden = List<Vector>()
+  for stone in all {
+    :polygon(corners) = stone.shape else continue
+    for corner in corners {
+      centers = ring.map(outward => corner + outward * (radius - 1.0))
+      if centers.any(it => meets_a_hidden_point(all, it) or meets_a_hidden_point(real, it)) {
+        hidden.push(corner)
+      }
+    }
+  }
+
+  hidden
+}
+
+test "where listed stones join, a ball bounces only off their outline" {
+  for courtyard in courtyards.all {
+    expect (courtyard.name, hidden_corners(courtyard)) == (courtyard.name, [])
+  }
+}
+
+test "where wished stones join, a ball bounces only off their outline" (number: Number) {
+  expect hidden_corners(wishing.wish(number)) == []
 }
 
 // A pebble lands near the ball, so that the edge of its blur often crosses a stone that's in the
