@@ -131,8 +131,9 @@ const the_moon_cage = Courtyard {
   stones: [
     pillar(:reflection, 620.0, 110.0, 330.0),
     pillar(:reflection, 1000.0, 110.0, 330.0),
-    ramp(:reflection, at(600.0, 350.0), at(1020.0, 350.0)),
-    ramp(:reflection, at(600.0, 110.0), at(1020.0, 110.0)),
+    // The lid and the floor jut out, since a ball would catch on the corners in a flush joint.
+    ramp(:reflection, at(592.0, 350.0), at(1028.0, 350.0)),
+    ramp(:reflection, at(592.0, 110.0), at(1028.0, 110.0)),
   ],
   prizes: [sun(420, 228), moon(710, 260), moon(930, 208), moon(740, 156)],
   pebbles_a_throw: 1,
