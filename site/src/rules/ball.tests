@@ -38,3 +38,9 @@ test "the far wall and the roof turn the ball back" {
   expect ball.keep_in_bounds() == 100.0
   expect ball == Ball { position: at(600.0, 367.0), velocity: at(50.0, -70.0) }
 }
+
+test "a ball that meets the far wall and the roof at once is turned back by each" {
+  var ball = Ball { position: at(1188.0, 368.0), velocity: at(800.0, 100.0) }
+  _ = ball.keep_in_bounds()
+  expect ball == Ball { position: at(1187.0, 367.0), velocity: at(-560.0, -70.0) }
+}

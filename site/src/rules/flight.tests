@@ -28,6 +28,14 @@ test "a flat throw skips, each time less far, until it sinks" {
   expect third - second < second - first
 }
 
+test "a ball that a gong drives down into the water sinks there" {
+  // It skips just under the gong, which sends it back down at over 600 a second.
+  gong = stone.gong(:reflection, at(560.0, 80.0), 60.0)
+  (_, events) = fly(Aim { angle: -8, power: 74 }, [gong])
+  [:skipped(_), :hit(_), .., :sank(x)] = events else panic("the ball should skip, hit and sink")
+  expect x.is_near(531.0, 3.0) and not events.any(event => event is :hit_wall(_, _))
+}
+
 test "a reflected pillar turns the ball just as a real one would" {
   aim = Aim { angle: 30, power: 60 }
   (by_real, _) = fly(aim, [stone.pillar(:courtyard, 600.0, 0.0, 380.0)])
