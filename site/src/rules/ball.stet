@@ -39,6 +39,12 @@ pub fn Ball.rebound(edit self, normal: Vector, springiness: F64) -> F64 {
 pub fn Ball.keep_in_bounds(edit self) -> F64 {
   claim @is_in_bounds()
 
+  // Nothing else turns the ball here, so one that's in the water is left to skip or sink.
+  spec from = old @position
+  claim if radius <= from.x <= world.width - radius and from.y <= world.height - radius {
+    identical(@velocity, old @velocity) and result == 0.0
+  }
+
   inside = Vector {
     x: between(@position.x, radius, world.width - radius),
     y: between(@position.y, radius, world.height - radius),

@@ -44,3 +44,24 @@ test "a ball that meets the far wall and the roof at once is turned back by each
   _ = ball.keep_in_bounds()
   expect ball == Ball { position: at(1187.0, 367.0), velocity: at(-560.0, -70.0) }
 }
+
+test "in each corner, only a wall turns a ball across, and only the roof turns it down" (
+  offset: (i8, i8),
+  speed: (i8, i8),
+) {
+  corner = at(each(13.0, 1187.0), each(13.0, 367.0))
+  from = corner + at(F64(offset.0), F64(offset.1)) / 32.0
+  arriving = at(F64(speed.0), F64(speed.1)) * 7.0
+  var ball = Ball { position: from, velocity: arriving }
+  _ = ball.keep_in_bounds()
+
+  meets_wall = (from.x < 13.0 and arriving.x < 0.0) or (from.x > 1187.0 and arriving.x > 0.0)
+  meets_roof = from.y > 367.0 and arriving.y > 0.0
+  for (is_met, before, after) in [
+    (meets_wall, arriving.x, ball.velocity.x),
+    (meets_roof, arriving.y, ball.velocity.y),
+  ] {
+    kept = if not is_met { 1.0 } else if before.abs() < 35.0 { 0.0 } else { -0.7 }
+    expect after.is_near(before * kept, 1e-9)
+  }
+}
