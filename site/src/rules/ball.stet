@@ -1,5 +1,5 @@
 // How the ball moves. Distances are in the picture's units, and speeds are in units a second.
-import ./vector { Vector }
+import ./vector { Vector, at }
 import ./world
 
 // The game moves in equal ticks, so a throw takes the same path on every screen.
@@ -45,14 +45,18 @@ pub fn Ball.keep_in_bounds(edit self) -> F64 {
     identical(@velocity, old @velocity) and result == 0.0
   }
 
-  inside = Vector {
+  var knock = 0.0
+  if @position.x < radius { knock = @rebound(at(1.0, 0.0), wall_springiness) }
+  if @position.x > world.width - radius { knock = @rebound(at(-1.0, 0.0), wall_springiness) }
+  if @position.y > world.height - radius {
+    knock = max(knock, @rebound(at(0.0, -1.0), wall_springiness))
+  }
+
+  @position = Vector {
     x: between(@position.x, radius, world.width - radius),
     y: between(@position.y, radius, world.height - radius),
   }
 
-  if @is_in_bounds() { return 0.0 }
-  knock = @rebound((inside - @position).unit(), wall_springiness)
-  @position = inside
   knock
 }
 

@@ -1,5 +1,3 @@
-import ./vector { at }
-
 test "a dropped ball falls 280 units in its first second" {
   var ball = Ball { position: at(100.0, 300.0) }
   for _ in 0..ticks_a_second { ball.fall() }

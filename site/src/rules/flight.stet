@@ -138,7 +138,7 @@ pub fn Flight.advance(edit self, stones: [Stone], edit water: Water) -> List<Eve
   for hit in stone.deflect(edit ball, stones, water) { events.push(:hit(hit)) }
 
   knock = ball.keep_in_bounds()
-  if knock > 0.0 and not @has_sunk { events.push(:hit_wall(ball.position, knock)) }
+  if knock > 0.0 { events.push(:hit_wall(ball.position, knock)) }
 
   @ticks += 1
   @slow_ticks = if ball.velocity.length() < resting_speed { @slow_ticks + 1 } else { 0 }
