@@ -56,6 +56,15 @@ test "there's still a way on after the verdict is dismissed" {
   expect place(tab) == "2. Empty Air"
 }
 
+test "a double click on the way to the next courtyard doesn't throw there" {
+  tab = open_game()
+  clear_first_courtyard(tab, 0)
+  button = each("Next courtyard", "Go on")
+  if button == "Go on" { tab.press("escape") }
+  tab.double_click(button)
+  expect place(tab) == "2. Empty Air" and tally(tab)[2] == "0 throws"
+}
+
 test "choosing a courtyard in the middle of a throw ends that throw" {
   tab = open_game()
   throw(tab, 42, 68)
