@@ -1,0 +1,75 @@
+import test_tabs { BoundingBox, BrowserTab, css, wait }
+import ./helpers { choose, open_game, tally, throw }
+
+with test_tabs
+
+type Screen = verdict | cleared | courtyards | help
+
+// Brings up a screen that a press can leave, and returns the things to press on it.
+fn show(tab: BrowserTab, screen: Screen) -> List<BoundingBox> {
+  wait(600ms)
+  if screen is :verdict | :cleared {
+    choose(tab, "1. The Other Ball")
+    throw(tab, 42, 68)
+    wait(3s)
+  } else {
+    // This throw is paused, with a pebble to lose.
+    choose(tab, "8. The Pebble")
+    throw(tab, 85, 60)
+    tab.press(if screen == :help { "?" } else { "c" })
+  }
+
+  if screen == :cleared {
+    tab.press("escape")
+    return [tab.bounding_box(css(".main-button"))]
+  }
+
+  beside_dialog = BoundingBox { ..tab.bounding_box(css("canvas")), width: 40.0 }
+  tab.bounding_boxes(css("dialog button")) + [beside_dialog]
+}
+
+fn press(tab: BrowserTab, box: BoundingBox, is_finger: Bool) {
+  front = css(if tab.count(css("dialog")) > 0 { "dialog" } else { "main" })
+  corner = tab.bounding_box(front)
+  (x, y) = (box.x + box.width / 2.0 - corner.x, box.y + box.height / 2.0 - corner.y)
+  if is_finger {
+    tab.finger_down(front, x, y)
+    tab.finger_up()
+  } else {
+    tab.point_at(front, x, y)
+    tab.pointer_down()
+    tab.pointer_up()
+  }
+}
+
+test "wherever a press leaves a screen, a quick second one spends no throw and no pebble" {
+  set_time_limit(120s)
+  (screen, is_finger) = (each(Screen.all), each(false, true))
+  tab = open_game()
+  places = show(tab, screen)
+  for i, place in places {
+    if i > 0 { _ = show(tab, screen) }
+    press(tab, place, is_finger)
+    expect tab.count(css("dialog")) == 0
+    before = tally(tab)
+    wait(150ms)
+    press(tab, place, is_finger)
+    expect (i, tally(tab)) == (i, before)
+  }
+}
+
+test "a press that comes later, or somewhere else, does throw" {
+  screen = each(Screen.verdict, Screen.cleared)
+  is_later = each(false, true)
+  tab = open_game()
+  place = show(tab, screen)[0]
+  press(tab, place, false)
+  if is_later {
+    wait(600ms)
+    press(tab, place, false)
+  } else {
+    press(tab, BoundingBox { ..tab.bounding_box(css("canvas")), height: 100.0 }, false)
+  }
+
+  expect tally(tab)[2] == "1 throw"
+}
