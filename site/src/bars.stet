@@ -1,6 +1,7 @@
 // The bars above and below the picture.
 import icons { Icon }
 import ./aiming
+import ./double_press
 import ./game
 import ./rules/aim { Aim, least_angle, least_power, most_angle, most_power }
 import ./rules/courtyard { Courtyard }
@@ -140,10 +141,13 @@ live duty = if game.round.is_won() {
 
 fn perform_duty(event: PointerEvent) {
   match @duty {
-    :throw => game.throw()
+    :throw => if not double_press.is_second_half(event) { game.throw() }
     :drop_pebble => game.drop_pebble_under_ball()
     // The second half of a double click on Throw mustn't waste that throw.
     :call_back => if event.click_count < 2 { game.call_back() }
-    :go_on => game.go_on()
+    :go_on => {
+      double_press.note_first_half(event)
+      game.go_on()
+    }
   }
 }

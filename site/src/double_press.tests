@@ -7,8 +7,8 @@ type Screen = verdict | cleared | courtyards | help
 
 // Brings up a screen that a press can leave, and returns the things to press on it.
 fn show(tab: BrowserTab, screen: Screen) -> List<BoundingBox> {
-  wait(600ms)
   if screen is :verdict | :cleared {
+    tab.set_frame_rate(10)
     choose(tab, "1. The Other Ball")
     throw(tab, 42, 68)
     wait(3s)
@@ -19,6 +19,9 @@ fn show(tab: BrowserTab, screen: Screen) -> List<BoundingBox> {
     tab.press(if screen == :help { "?" } else { "c" })
   }
 
+  // Frames are slow to draw, and from here on only the time matters.
+  tab.set_frame_rate(1)
+  wait(600ms)
   if screen == :cleared {
     tab.press("escape")
     return [tab.bounding_box(css(".main-button"))]

@@ -2,6 +2,7 @@
 import icons { Icon }
 import widgets/dialog { Dialog }
 import widgets/shortcuts
+import ./double_press
 import ./game
 import ./keys
 import ./plan { Plan }
@@ -20,6 +21,12 @@ pub view OpenSheet() {
   }
 }
 
+view GameDialog(children: view(), ...dialog) {
+  <Dialog on.close={game.close_sheet()} on.pointerdown={double_press.note_first_half(event)} ...>
+    children()
+  </Dialog>
+}
+
 table praise(stars: Int) -> Str {
   3    => "The lion is astonished"
   2    => "The lion purrs"
@@ -29,7 +36,7 @@ table praise(stars: Int) -> Str {
 view Verdict() {
   live throws = game.round.throws
 
-  <Dialog class="verdict" aria-label="Cleared" on.close={game.close_sheet()}>
+  <GameDialog class="verdict" aria-label="Cleared">
     <div class="stack">
       <Stars count={stars_for(@throws)}/>
       <h2>{praise(stars_for(@throws))}</h2>
@@ -44,11 +51,11 @@ view Verdict() {
         </button>
       </div>
     </div>
-  </Dialog>
+  </GameDialog>
 }
 
 view Chooser() {
-  <Dialog class="chooser" aria-label="Courtyards" on.close={game.close_sheet()}>
+  <GameDialog class="chooser" aria-label="Courtyards">
     <div class="stack">
       <div class="row">
         <h2>"Courtyards"</h2>
@@ -75,11 +82,11 @@ view Chooser() {
         <button on.click={game.make_a_wish()}><Icon name={icons.sparkles}/>"Make a wish"</button>
       </div>
     </div>
-  </Dialog>
+  </GameDialog>
 }
 
 view Help() {
-  <Dialog class="help" aria-label="How to play" on.close={game.close_sheet()}>
+  <GameDialog class="help" aria-label="How to play">
     <div class="stack">
       <div class="row"><h2>"How to play"</h2><CloseButton/></div>
       <p class="tale">"A lion looks into a pool, and sees a courtyard that is slightly wrong."</p>
@@ -102,7 +109,7 @@ view Help() {
         <shortcuts.Sheet commands={keys.commands}/>
       </div>
     </div>
-  </Dialog>
+  </GameDialog>
 }
 
 view CloseButton() {

@@ -1,6 +1,7 @@
 // The canvas, the loop that draws it, and the pointer.
 import browser
 import ./aiming
+import ./double_press
 import ./game
 import ./picture/backdrop { Backdrop }
 import ./picture/scene { Scene }
@@ -51,7 +52,7 @@ fn draw(pen: CanvasRenderingContext2D, backdrop: Backdrop) {
 }
 
 fn press(event: PointerEvent) {
-  if event.button != 0 { return }
+  if event.button != 0 or double_press.is_second_half(event) { return }
   point = point_of(event)
   if game.can_drop_pebble { game.drop_pebble(point.x) } else { aiming.take_hold(event.id, point) }
 }
