@@ -48,6 +48,23 @@ test "Escape during a drag calls it off" {
   expect tally(tab)[2] == "0 throws" and readings(tab) == ["30°", "45%"]
 }
 
+test "a hint that's asked for during a drag aims the winning throw" {
+  tab = open_game()
+  point_at(tab, 500.0, 300.0)
+  tab.pointer_down()
+  tab.press("h")
+  tab.pointer_up()
+  expect readings(tab) == ["42°", "68%"] and tally(tab)[2] == "1 throw"
+}
+
+test "an arrow during a drag moves the aim that's shown" {
+  tab = open_game()
+  point_at(tab, 356.0, 252.0)
+  tab.pointer_down()
+  tab.press("up")
+  expect readings(tab) == ["38°", "50%"]
+}
+
 test "the game's keys do nothing while the help is open" {
   tab = open_game()
   tab.press("?")
