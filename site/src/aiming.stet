@@ -12,7 +12,12 @@ var drag: Drag? = none
 pub live aim = @drag?.aim else @settled
 pub live is_calling_off = @drag is some(drag) and drag.aim is none
 
-pub fn set(aim: Aim) { @settled = aim }
+pub fn set(chosen: Aim) {
+  // Whatever the pointer is doing, this is the aim that's then shown, and that a throw would have.
+  claim @aim == chosen
+
+  @settled = chosen
+}
 
 pub fn is_held_by(pointer: Int) -> Bool { @drag?.pointer == pointer }
 
