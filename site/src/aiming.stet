@@ -16,6 +16,7 @@ pub fn set(chosen: Aim) {
   // Whatever the pointer is doing, this is the aim that's then shown, and that a throw would have.
   claim @aim == chosen
 
+  let_go()
   @settled = chosen
 }
 
