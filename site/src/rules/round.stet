@@ -34,6 +34,7 @@ pub spec fn stones_in(courtyard: Courtyard) -> [Stone] { courtyard.stones + [led
 pub fn Round.new(courtyard: Courtyard) -> Round {
   claim identical(result.courtyard, courtyard)
   claim result.prizes.collected.is_empty()
+  claim result.throws == 0 and not result.is_hinted
 
   Round {
     courtyard,
@@ -54,7 +55,11 @@ pub fn Round.ball(self) -> Ball {
 }
 
 // A courtyard that has no prizes yet can be thrown in, but not won.
-pub fn Round.is_won(self) -> Bool { @prizes.waiting.is_empty() and not @prizes.all.is_empty() }
+pub fn Round.is_won(self) -> Bool {
+  claim result == (0 < @courtyard.prizes.size and @prizes.collected.size == @courtyard.prizes.size)
+
+  @prizes.waiting.is_empty() and not @prizes.all.is_empty()
+}
 
 pub fn Round.can_throw(self) -> Bool { @phase is :ready and not @is_won() }
 pub fn Round.is_flying(self) -> Bool { @phase is :flying(_) }
@@ -62,7 +67,8 @@ pub fn Round.is_flying(self) -> Bool { @phase is :flying(_) }
 pub fn Round.throw(edit self, aim: Aim) -> Bool {
   claim result == (old self).can_throw()
   claim if result { @throws == old @throws + 1 } else { identical(self, old self) }
-  claim identical(@prizes, old @prizes) and identical(@courtyard, old @courtyard)
+  claim if result { @is_flying() and identical(@ball(), aim.launch()) }
+  claim identical(self, Round { ..old self, phase: @phase, throws: @throws })
 
   if not @can_throw() { return false }
   @phase = :flying(Flight(aim))
@@ -72,7 +78,9 @@ pub fn Round.throw(edit self, aim: Aim) -> Bool {
 
 // The first hint counts as a throw.
 pub fn Round.take_hint(edit self) {
-  claim identical(@prizes, old @prizes) and identical(@courtyard, old @courtyard)
+  spec cost = if old @is_hinted { 0 } else { 1 }
+  claim @throws == old @throws + cost
+  claim identical(self, Round { ..old self, throws: @throws, is_hinted: true })
 
   if not @is_hinted { @throws += 1 }
   @is_hinted = true
@@ -80,7 +88,8 @@ pub fn Round.take_hint(edit self) {
 
 // Ends the throw early. What it has collected is kept.
 pub fn Round.call_back(edit self) {
-  claim identical(@prizes, old @prizes) and identical(@courtyard, old @courtyard)
+  claim not @is_flying()
+  claim identical(self, Round { ..old self, phase: @phase })
 
   if @phase is :flying(flight) { @phase = :returning(flight, returning_ticks) }
 }
@@ -90,7 +99,7 @@ pub fn Round.drop_pebble(edit self, x: F64) -> Bool {
   claim result == ((old self).is_flying() and old @pebbles > 0)
   claim if result { @pebbles == old @pebbles - 1 } else { identical(self, old self) }
   claim if result and 0.0 <= x <= width { not @water.is_calm(x) }
-  claim identical(@prizes, old @prizes) and identical(@courtyard, old @courtyard)
+  claim identical(self, Round { ..old self, pebbles: @pebbles, water: @water })
 
   if not @is_flying() or @pebbles == 0 { return false }
   @pebbles -= 1
@@ -109,6 +118,9 @@ pub fn Round.tick(edit self) -> List<Event> {
 
   // The stones are painted just once, so they mustn't change.
   claim identical(@courtyard, old @courtyard)
+
+  // Waiting never changes the score.
+  claim @throws == old @throws and @is_hinted == old @is_hinted
 
   // A prize is collected just when a flying ball of its own world is on it, and then stays so.
   claim if (old self).is_flying() {
