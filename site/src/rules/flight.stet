@@ -4,7 +4,7 @@ import ./ball { Ball, radius, ticks_a_second }
 import ./prize { Prize }
 import ./stone { Hit, Stone, acts_in_turn, deflected, is_in_plain_sight }
 import ./vector { Vector }
-import ./water { Band, Water }
+import ./water { Band, Splash, Water }
 
 pub const longest_ticks = 15 * ticks_a_second
 
@@ -38,6 +38,13 @@ pub fn Event.is_noticeable(self) -> Bool {
 pub spec fn are_fair(events: [Event], water: Water) -> Bool {
   every event in events {
     if event is :hit(hit) { is_in_plain_sight(hit, water) }
+  }
+}
+
+// Whether a skip, a sinking or a drip is reported just where this splash is.
+pub spec fn accounts_for(events: [Event], splash: Splash) -> Bool {
+  any event in events {
+    event is :skipped(x) | :sank(x) | :dripped(x) and identical(x, splash.x)
   }
 }
 
@@ -125,6 +132,16 @@ pub fn Flight.advance(edit self, stones: [Stone], edit water: Water) -> List<Eve
     or stone.is_passing_through(drifted(old @ball), stones, old water)
     or any event in result { event is :skipped(_) | :sank(_) }
 
+  // It splashes only where it meets the water.
+  spec arriving = drifted(old @ball).position
+  claim identical(water.splashes, old water.splashes)
+    or (arriving.y <= radius
+      and identical(water.splashes, old water.splashes + [Splash { x: arriving.x }])
+      and accounts_for(result, Splash { x: arriving.x }))
+  claim every event in result {
+    event is :hit(_) | :hit_wall(_, _) or (event is :skipped(_) | :sank(_) and arriving.y <= radius)
+  }
+
   var ball = @ball, events = List<Event>()
   ball.fall()
   if ball.position.y <= radius and ball.velocity.y < 0.0 {
@@ -136,6 +153,7 @@ pub fn Flight.advance(edit self, stones: [Stone], edit water: Water) -> List<Eve
   // The water can't settle over a ball that's inside a reflected stone, so none is ever trapped.
   if stone.is_passing_through(ball, stones, water) { water.stir(ball.position.x) }
   for hit in stone.deflect(edit ball, stones, water) { events.push(:hit(hit)) }
+  prove reports_each_hit(events, old @ball, stones, water.blurs())
 
   knock = ball.keep_in_bounds()
   if knock > 0.0 { events.push(:hit_wall(ball.position, knock)) }

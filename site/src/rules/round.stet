@@ -1,11 +1,11 @@
 // One go at a courtyard, from the first throw until its last prize is collected.
 import ./aim { Aim, paw }
-import ./ball { Ball, ticks_a_second }
+import ./ball { Ball, radius, ticks_a_second }
 import ./courtyard { Courtyard, drip_ticks, ledge }
-import ./flight { Event, Flight, are_fair, moved, reports_each_hit }
+import ./flight { Event, Flight, accounts_for, are_fair, drifted, moved, reports_each_hit }
 import ./prize { Prize, Prizes }
-import ./stone { Stone }
-import ./water { Water }
+import ./stone { Stone, is_passing_through }
+import ./water { Splash, Water, is_carried_over, settled }
 import ./world { width }
 
 // The pause before the ball is back. It keeps a late tap for a pebble from starting a throw.
@@ -99,12 +99,25 @@ pub fn Round.drop_pebble(edit self, x: F64) -> Bool {
   claim result == ((old self).is_flying() and old @pebbles > 0)
   claim if result { @pebbles == old @pebbles - 1 } else { identical(self, old self) }
   claim if result and 0.0 <= x <= width { not @water.is_calm(x) }
+  claim if result {
+    identical(@water.splashes, old @water.splashes + [Splash { x }])
+  }
+
   claim identical(self, Round { ..old self, pebbles: @pebbles, water: @water })
 
   if not @is_flying() or @pebbles == 0 { return false }
   @pebbles -= 1
   @water.splash(x)
   true
+}
+
+// Whether, if this is a splash, the round's ball was about to meet the water or a spout is there.
+spec fn has_a_cause(event: Event, round: Round) -> Bool {
+  match event {
+    :skipped(_) | :sank(_) => round.is_flying() and drifted(round.ball()).position.y <= radius
+    :dripped(x) => any spout in round.courtyard.spouts { identical(spout, x) }
+    else => true
+  }
 }
 
 // Lets one tick pass, and returns what happened in it.
@@ -115,6 +128,17 @@ pub fn Round.tick(edit self) -> List<Event> {
   claim if (old self).is_flying() { identical(@ball(), moved(start, stones, @water.blurs())) }
   claim if (old self).is_flying() { reports_each_hit(result, start, stones, @water.blurs()) }
   claim are_fair(result, @water)
+
+  // No blur comes from nowhere, and no splash lasts for ever.
+  spec undisturbed = settled(old @water)
+  claim identical(@water, undisturbed)
+    or ((old self).is_flying() and is_passing_through(drifted(start), stones, undisturbed))
+    or any event in result { event is :skipped(_) | :sank(_) | :dripped(_) }
+  claim every splash in @water.splashes {
+    is_carried_over(splash, old @water) or accounts_for(result, splash)
+  }
+
+  claim every event in result { has_a_cause(event, old self) }
 
   // The stones are painted just once, so they mustn't change.
   claim identical(@courtyard, old @courtyard)
@@ -136,6 +160,9 @@ pub fn Round.tick(edit self) -> List<Event> {
   @water.settle()
   if @ticks % drip_ticks == 0 {
     for x in @courtyard.spouts {
+      invariant every event in events { has_a_cause(event, old self) }
+      invariant identical(@water, undisturbed) or any event in events { event is :dripped(_) }
+
       @water.splash(x)
       events.push(:dripped(x))
     }

@@ -68,8 +68,25 @@ pub fn Water.stir(edit self, x: F64) {
   @wake = Wake { x, ticks_left: wake_ticks }
 }
 
+// Whether this splash was in the pool a tick ago, and is a tick older. Since an Age has a limit, a
+// splash that's always carried over has to end.
+pub spec fn is_carried_over(splash: Splash, before: Water) -> Bool {
+  any earlier in before.splashes {
+    identical(splash.x, earlier.x) and splash.age == earlier.age + 1
+  }
+}
+
+// The pool after a tick in which nothing disturbs it.
+pub spec fn settled(water: Water) -> Water {
+  var next = water
+  next.settle()
+  next
+}
+
 // Lets one tick pass.
 pub fn Water.settle(edit self) {
+  claim every splash in @splashes { is_carried_over(splash, old self) }
+
   @splashes =
     @splashes.filter_map(splash => Splash { x: splash.x, age: try Age.of(splash.age + 1) })
   if @wake is some(wake) {
