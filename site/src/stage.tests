@@ -70,6 +70,24 @@ test "the two balls are still mirror images as they sink" {
   expect (above.0 + above.1).is_near(2.0 * 313.0, 4.0)
 }
 
+test "the two balls are still mirror images as they fade after a call back" {
+  tab = open_tab("/")
+
+  // After 0.4 seconds the ball is at (336, 168), give or take a frame.
+  throw(tab, 30, 45)
+  wait(400ms)
+  tab.click("Call back")
+  wait(32ms)
+
+  // Wherever either ball is plainly red, so is the other, though the night darkens it a little.
+  row = List
+    .filled_by(60, i => 306.0 + F64(i))
+    .map(x => (color_at(tab, x, 168.0), color_at(tab, x, -168.0)))
+  red = row.filter(((above, below)) => max(above.r - above.g, below.r - below.g) > 140)
+  expect red.size >= 8
+  expect red.all(((above, below)) => (above.r - below.r).abs() + (above.g - below.g).abs() < 60)
+}
+
 // A reflected stone is pale where it's solid, and hardly shows where it's blurred.
 fn shows_marble(tab: BrowserTab, x: F64, y: F64) -> Bool { color_at(tab, x, y).g > 200 }
 
