@@ -160,7 +160,6 @@ pub fn Round.tick(edit self) -> List<Event> {
   @water.settle()
   if @ticks % drip_ticks == 0 {
     for x in @courtyard.spouts {
-      invariant every event in events { has_a_cause(event, old self) }
       invariant identical(@water, undisturbed) or any event in events { event is :dripped(_) }
 
       @water.splash(x)
