@@ -56,6 +56,11 @@ pub spec fn drifted(ball: Ball) -> Ball {
   next
 }
 
+// Whether the next tick takes the ball down to the water, just at `x`.
+pub spec fn meets_water_at(ball: Ball, x: F64) -> Bool {
+  drifted(ball).position.y <= radius and identical(drifted(ball).position.x, x)
+}
+
 // Where a tick takes the ball among these stones, if it leaves these blurs to be drawn.
 pub spec fn moved(ball: Ball, stones: [Stone], blurs: [Band]) -> Ball {
   var next = deflected(drifted(ball), stones, blurs)
@@ -133,13 +138,12 @@ pub fn Flight.advance(edit self, stones: [Stone], edit water: Water) -> List<Eve
     or any event in result { event is :skipped(_) | :sank(_) }
 
   // It splashes only where it meets the water.
-  spec arriving = drifted(old @ball).position
+  spec splash = Splash { x: drifted(old @ball).position.x }
   claim identical(water.splashes, old water.splashes)
-    or (arriving.y <= radius
-      and identical(water.splashes, old water.splashes + [Splash { x: arriving.x }])
-      and accounts_for(result, Splash { x: arriving.x }))
+    or (identical(water.splashes, old water.splashes + [splash]) and accounts_for(result, splash))
   claim every event in result {
-    event is :hit(_) | :hit_wall(_, _) or (event is :skipped(_) | :sank(_) and arriving.y <= radius)
+    event is :hit(_) | :hit_wall(_, _)
+      or (event is :skipped(x) | :sank(x) and meets_water_at(old @ball, x))
   }
 
   var ball = @ball, events = List<Event>()

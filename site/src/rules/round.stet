@@ -1,8 +1,10 @@
 // One go at a courtyard, from the first throw until its last prize is collected.
 import ./aim { Aim, paw }
-import ./ball { Ball, radius, ticks_a_second }
+import ./ball { Ball, ticks_a_second }
 import ./courtyard { Courtyard, drip_ticks, ledge }
-import ./flight { Event, Flight, accounts_for, are_fair, drifted, moved, reports_each_hit }
+import ./flight {
+  Event, Flight, accounts_for, are_fair, drifted, meets_water_at, moved, reports_each_hit,
+}
 import ./prize { Prize, Prizes }
 import ./stone { Stone, is_passing_through }
 import ./water { Splash, Water, is_carried_over, settled }
@@ -111,10 +113,10 @@ pub fn Round.drop_pebble(edit self, x: F64) -> Bool {
   true
 }
 
-// Whether, if this is a splash, the round's ball was about to meet the water or a spout is there.
+// Whether, if this is a splash, the round's ball was about to meet the water there, or a spout is.
 spec fn has_a_cause(event: Event, round: Round) -> Bool {
   match event {
-    :skipped(_) | :sank(_) => round.is_flying() and drifted(round.ball()).position.y <= radius
+    :skipped(x) | :sank(x) => round.is_flying() and meets_water_at(round.ball(), x)
     :dripped(x) => any spout in round.courtyard.spouts { identical(spout, x) }
     else => true
   }
