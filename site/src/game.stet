@@ -36,15 +36,20 @@ pub fn enter(place: Place) {
   begin(Round(place.courtyard()))
 }
 
-// The aim is kept, since it's often nearly right.
-pub fn start_over() { begin(Round(@round.courtyard)) }
+// The aim is kept, since it's often nearly right, unless it may have come from a hint that's no
+// longer counted.
+pub fn start_over() {
+  next = @round.started_over()
+  if @round.is_hinted and not next.is_hinted { aiming.set(Aim {}) }
+  begin(next)
+}
 
 fn begin(take round: Round) {
   show_verdict.stop()
   @round = round
   @trail = []
   @effects = []
-  @hint = none
+  if not @round.is_hinted { @hint = none }
   aiming.let_go()
   @sheet = none
 }

@@ -157,14 +157,17 @@ test "the dots show the path of the aim that's set" {
   expect shows_dot(tab, (469.0, 276.0), (514.0, 281.0))
 }
 
-test "a hint's ribbon follows the winning throw in both worlds, until the round starts over" {
+test "a hint's ribbon follows the winning throw in both worlds, until the hint is dropped" {
   tab = open_game()
   (above, below) = (color_at(tab, 742.0, 219.0), color_at(tab, 742.0, -219.0))
-  tab.press("h")
-  wait(200ms)
-  expect color_at(tab, 742.0, 219.0).r < above.r - 40
-    and color_at(tab, 742.0, -219.0).r > below.r + 40
-  tab.press("r")
+  for key in ["h", "r"] {
+    tab.press(key)
+    wait(200ms)
+    expect color_at(tab, 742.0, 219.0).r < above.r - 40
+      and color_at(tab, 742.0, -219.0).r > below.r + 40
+  }
+
+  choose(tab, "1. The Other Ball")
   wait(200ms)
   expect color_at(tab, 742.0, 219.0) == above
 }

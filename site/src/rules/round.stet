@@ -88,6 +88,13 @@ pub fn Round.take_hint(edit self) {
   @is_hinted = true
 }
 
+// The same courtyard from the beginning. A hint is kept, and still counts, until it's cleared.
+pub fn Round.started_over(self) -> Round {
+  var next = Round(@courtyard)
+  if @is_hinted and not @is_won() { next.take_hint() }
+  next
+}
+
 // Ends the throw early. What it has collected is kept.
 pub fn Round.call_back(edit self) {
   claim not @is_flying()

@@ -73,3 +73,38 @@ test "the lion's ledge turns a ball that comes back to it, even under a blur" {
   events = wait_until_ready(edit round)
   expect events.any(event => event is :hit(hit) and hit.stone == ledge(:courtyard))
 }
+
+type Move = hint | start_over | miss | hit | throw_and_leave_flying
+
+test "a round counts its throws and one hint, which outlasts starting over until it's cleared" (
+  moves: List<Move>,
+) {
+  var round = Round(yard([sun(286, 62)]))
+  var thrown = 0, has_hint = false, is_cleared = false, is_away = false
+  for move in moves {
+    match move {
+      :hint => {
+        round.take_hint()
+        has_hint = true
+      }
+      :start_over => {
+        round = round.started_over()
+        if is_cleared { has_hint = false }
+        (thrown, is_cleared, is_away) = (0, false, false)
+      }
+      :miss | :hit | :throw_and_leave_flying => {
+        _ = round.throw(if move == :hit { lob } else { Aim { angle: -60, power: 10 } })
+        if not is_cleared and not is_away {
+          thrown += 1
+          is_cleared = move == :hit
+        }
+
+        is_away = move == :throw_and_leave_flying
+        if not is_away { _ = wait_until_ready(edit round) }
+      }
+    }
+
+    expect round.throws == thrown + (if has_hint { 1 } else { 0 })
+    expect round.is_hinted == has_hint and round.is_won() == is_cleared
+  }
+}
