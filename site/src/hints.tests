@@ -47,8 +47,22 @@ test "a hint and then starting over earns two stars" {
   expect shown(tab) == hinted and shows_ribbon(tab)
   tab.press("space")
   expect stars_given(tab) == "2 stars"
+  expect tab.is_visible(
+    "You cleared The Other Ball in 2 throws, counting the hint. It can be done in one."
+  )
   tab.reload()
   expect stars_listed(tab) == "2 stars"
+}
+
+test "a hint and then starting over earns two stars in Three Gongs too" {
+  tab = open_game()
+  choose(tab, "7. Three Gongs")
+  press_each(tab, "h r space")
+  wait(2s)
+  expect stars_given(tab) == "2 stars"
+  expect tab.is_visible(
+    "You cleared Three Gongs in 2 throws, counting the hint. It can be done in one."
+  )
 }
 
 test "a hint is counted once, however often it's asked for or the round starts over" {

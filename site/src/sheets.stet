@@ -41,7 +41,8 @@ view Verdict() {
       <Stars count={stars_for(@throws)}/>
       <h2>{praise(stars_for(@throws))}</h2>
       <p>
-        "You cleared {game.round.courtyard.name} in {@throws.with_noun("throw")}."
+        "You cleared {game.round.courtyard.name} in {@throws.with_noun("throw")}"
+        if game.round.is_hinted { ", counting the hint." } else { "." }
         if @throws > 1 { " It can be done in one." }
       </p>
       <div class="row">

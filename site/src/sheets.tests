@@ -88,9 +88,12 @@ test "a wish can be cleared and played again, and leaves no score" {
   tab.press("h")
   tab.click("Throw")
   wait(5s)
-  expect tab.is_visible("You cleared {title} in 2 throws. It can be done in one.")
+  expect tab.is_visible(
+    "You cleared {title} in 2 throws, counting the hint. It can be done in one."
+  )
   tab.click("Play again")
   expect place(tab) == title and tally(tab) == ["0/2 suns", "0/2 moons", "0 throws"]
+  expect helpers.readings(tab) == ["30°", "45%"]
   expect tab.stored(:local, "scores") is none
 }
 
