@@ -175,6 +175,18 @@ test "a narrow blur follows a ball through the part of a pillar that the splash 
   expect is_marble(twin.color_at(:reflection, at(620.0, 109.0)))
 }
 
+test "the moon cage's floor is shown blurred as a ball falls through it from inside the wall" {
+  set_time_limit(120s)
+  var twin = Twin(11)
+  twin.throw(Aim { angle: 64, power: 64 })
+
+  // This is 218 ticks, which is as near to 220 as a frame comes.
+  for _ in 0..14 { twin.next_frame() }
+  twin.drop_pebble_under_ball()
+  watch_until_ready(edit twin)
+  expect twin.history is [(_, :hit_wall(_, _)), (_, :sank(x))] and x.is_near(667.0, 1.0)
+}
+
 test "two splashes each blur their own stones, whether they're apart or overlap" {
   set_time_limit(120s)
   var twin = Twin(12)

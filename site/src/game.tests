@@ -117,6 +117,14 @@ test "a double click on Throw doesn't call the ball straight back" {
   expect tally(tab)[2] == "1 throw" and tab.is_visible("Call back")
 }
 
+test "a double click on Throw drops a pebble, where there's one to drop" {
+  tab = open_game()
+  choose(tab, "8. The Pebble")
+  wait(600ms)
+  tab.double_click("Throw")
+  expect tally(tab)[2..] == ["1 throw", "0 pebbles"] and tab.is_visible("Call back")
+}
+
 test "a throw waits while the help is open" {
   tab = open_game()
   helpers.throw(tab, 42, 68)

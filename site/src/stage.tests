@@ -106,6 +106,20 @@ test "a pebble blurs the pillar under it for a moment, and leaves the one that's
   expect shows_marble(tab, 440.0, -300.0) and tally(tab)[3] == "2 pebbles"
 }
 
+test "Space drops a pebble under the ball, wherever the pointer is" {
+  tab = open_game()
+  choose(tab, "12. The Bottom of the Well")
+  throw(tab, 42, 76)
+  helpers.point_at(tab, 1120.0, -100.0)
+
+  // By now the ball is at about 330, so a splash there reaches the pillar that one at the paw
+  // can't.
+  wait(400ms)
+  tab.press("space")
+  wait(400ms)
+  expect not shows_marble(tab, 440.0, -300.0) and shows_marble(tab, 1120.0, -300.0)
+}
+
 test "a blur is drawn up to the edge of the splash, and no further" {
   tab = open_game()
   choose(tab, "9. Trapdoor")

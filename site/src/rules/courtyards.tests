@@ -1,7 +1,8 @@
 import ./ball { radius }
-import ./flight { longest_ticks }
+import ./flight { Event, longest_ticks }
 import ./rehearsal { rehearse }
 import ./round { Round }
+import ./stone { Stone }
 
 test "one throw clears each courtyard" {
   for courtyard in all {
@@ -45,6 +46,32 @@ test "a ball that meets the side of the moon cage squarely comes back, even at i
 
   // It arrives at 665 a second across, and a slab gives back half.
   expect round.ball().position.y.is_near(105.0, 5.0) and round.ball().velocity.x < -330.0
+}
+
+test "the narrow blur lets a ball out through the moon cage's floor, which no splash reached" {
+  var round = Round(the_moon_cage)
+  expect round.throw(Aim { angle: 64, power: 64 })
+  var events = List<Event>()
+  for _ in 0..220 { events.append(round.tick()) }
+  expect events is [:hit_wall(_, _)] and round.drop_pebble(round.ball().position.x)
+
+  (near_wall, floor) = (the_moon_cage.stones[0], the_moon_cage.stones[3])
+  var touched = List<Stone>()
+  while round.is_flying() {
+    events.append(round.tick())
+    for stone in the_moon_cage.stones {
+      contact = stone.shape.contact(round.ball().position, radius) else continue
+      if not touched.has(stone) { touched.push(stone) }
+      expect not round.water.is_calm(contact.point.x)
+      if stone == floor {
+        expect not round.water.splashes.any(splash => splash.band().covers(contact.point.x))
+      }
+    }
+  }
+
+  expect touched == [near_wall, floor]
+  [:hit_wall(_, _), :sank(x)] = events else panic("only the roof should turn the ball")
+  expect x.is_near(667.0, 1.0)
 }
 
 type Place = Int where 0 <= it < 12

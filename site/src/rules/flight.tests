@@ -65,3 +65,16 @@ test "a ball comes to rest in midair, on a reflected slab" {
   expect not flight.has_sunk and flight.ticks < 4 * ticks_a_second
   expect flight.ball.position.y.is_near(93.0, 0.1)
 }
+
+test "a ball that has been slow for a second and a half is at rest, though it's still rolling" {
+  // Nothing slows a ball that rolls on the level, so this one keeps its 31 units a second across.
+  slab = stone.block(:reflection, :slab, at(100.0, 60.0), at(500.0, 80.0))
+  var flight = Flight(Aim { angle: 80, power: 20 }), water = Water(), last_fast_tick = 0
+  while not flight.is_over() {
+    _ = flight.advance([slab], edit water)
+    if flight.ball.velocity.length() >= 40.0 { last_fast_tick = flight.ticks }
+  }
+
+  expect not flight.has_sunk and flight.ticks - last_fast_tick == 360
+  expect flight.ball.velocity.x.is_near(31.3, 0.1)
+}
