@@ -28,20 +28,29 @@ pub var trail: List<Vector> = []
 pub var effects: List<Effect> = []
 pub var hint: Rehearsal? = none
 
+// The ribbon and its advice show just while the round counts a hint.
+tested claim (@hint is not none) == @round.is_hinted
+
 pub live can_drop_pebble = @round.is_flying() and @round.pebbles > 0
 
 pub fn enter(place: Place) {
+  claim @round.throws == 0 and not @round.is_hinted and @hint is none and aiming.aim == Aim {}
+
   @place = place
-  aiming.set(Aim {})
   begin(Round(place.courtyard()))
+  aiming.set(Aim {})
 }
 
 // The aim is kept, since it's often nearly right, unless it may have come from a hint that's no
 // longer counted.
 pub fn start_over() {
-  next = @round.started_over()
-  if @round.is_hinted and not next.is_hinted { aiming.set(Aim {}) }
-  begin(next)
+  claim identical(@round, (old @round).started_over())
+  claim @round.is_hinted or @hint is none
+  claim if (old @round).is_hinted and not @round.is_hinted { aiming.aim == Aim {} }
+
+  had_hint = @round.is_hinted
+  begin(@round.started_over())
+  if had_hint and not @round.is_hinted { aiming.set(Aim {}) }
 }
 
 fn begin(take round: Round) {
@@ -69,6 +78,9 @@ pub fn close_sheet() { @sheet = none }
 
 // Aims a throw that would clear the courtyard, and shows its whole path.
 pub fn ask_for_hint() {
+  // Unless the hint is counted, nothing is shown and the aim stays as it was.
+  claim @round.is_hinted or (identical(@hint, old @hint) and aiming.aim == old aiming.aim)
+
   if @round.is_won() { return }
   @round.take_hint()
   aiming.set(@round.courtyard.solution.aim)

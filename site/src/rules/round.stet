@@ -6,6 +6,7 @@ import ./flight {
   Event, Flight, accounts_for, are_fair, drifted, meets_water_at, moved, reports_each_hit,
 }
 import ./prize { Prize, Prizes }
+import ./scores { stars_for }
 import ./stone { Stone, is_passing_through }
 import ./water { Splash, Water, is_carried_over, settled }
 import ./world { width }
@@ -28,6 +29,11 @@ pub type Round {
 }
   claim @prizes.all == @courtyard.prizes
   claim identical(@solids, stones_in(@courtyard))
+  // A hint is always in the count, and never stands in for the throw that collects a prize.
+  claim @throws >= (if @is_hinted { 1 } else { 0 })
+  claim if @phase is not :ready or not @prizes.collected.is_empty() {
+    @throws >= (if @is_hinted { 2 } else { 1 })
+  }
 
 // The stones that the picture shows: the courtyard's own, and the lion's ledge. The ledge's
 // reflection is left out, since the real one is in just the same place.
@@ -90,9 +96,24 @@ pub fn Round.take_hint(edit self) {
 
 // The same courtyard from the beginning. A hint is kept, and still counts, until it's cleared.
 pub fn Round.started_over(self) -> Round {
+  claim result.is_hinted == (@is_hinted and not @is_won())
+  claim result.throws == if result.is_hinted { 1 } else { 0 }
+  claim identical(result, Round {
+    ..Round(@courtyard),
+    throws: result.throws,
+    is_hinted: result.is_hinted,
+  })
+
   var next = Round(@courtyard)
   if @is_hinted and not @is_won() { next.take_hint() }
   next
+}
+
+// Whatever led up to it, a win with a hint never gets the top score.
+pub proof fn a_hint_never_earns_three_stars(round: Round) {
+  require round.is_hinted and round.is_won()
+
+  claim stars_for(round.throws) < 3
 }
 
 // Ends the throw early. What it has collected is kept.
@@ -190,6 +211,8 @@ pub fn Round.tick(edit self) -> List<Event> {
 }
 
 fn Round.fly(edit self, take flight: Flight) -> List<Event> {
+  proved require @is_flying()
+
   var events = flight.advance(@solids, edit @water)
   for prize in @prizes.collect(flight.ball) { events.push(:collected(prize)) }
   @phase = if flight.is_over() { :returning(flight, returning_ticks) } else { :flying(flight) }
