@@ -34,7 +34,8 @@ tested claim (@hint is not none) == @round.is_hinted
 pub live can_drop_pebble = @round.is_flying() and @round.pebbles > 0
 
 pub fn enter(place: Place) {
-  claim @round.throws == 0 and not @round.is_hinted and @hint is none and aiming.aim == Aim {}
+  claim @round.throws == 0 and not @round.is_hinted and @hint is none
+  claim aiming.aim == Aim { angle: 30, power: 45 }
 
   @place = place
   begin(Round(place.courtyard()))
@@ -46,7 +47,9 @@ pub fn enter(place: Place) {
 pub fn start_over() {
   claim identical(@round, (old @round).started_over())
   claim @round.is_hinted or @hint is none
-  claim if (old @round).is_hinted and not @round.is_hinted { aiming.aim == Aim {} }
+  claim if (old @round).is_hinted and not @round.is_hinted {
+    aiming.aim == Aim { angle: 30, power: 45 }
+  }
 
   had_hint = @round.is_hinted
   begin(@round.started_over())
