@@ -131,7 +131,6 @@ const the_moon_cage = Courtyard {
   stones: [
     pillar(:reflection, 620.0, 110.0, 330.0),
     pillar(:reflection, 1000.0, 110.0, 330.0),
-    // The lid and the floor jut out, since a ball would catch on the corners in a flush joint.
     ramp(:reflection, at(592.0, 350.0), at(1028.0, 350.0)),
     ramp(:reflection, at(592.0, 110.0), at(1028.0, 110.0)),
   ],

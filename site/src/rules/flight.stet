@@ -2,7 +2,7 @@
 import ./aim { Aim }
 import ./ball { Ball, radius, ticks_a_second }
 import ./prize { Prize }
-import ./stone { Hit, Stone, acts_in_turn, deflected, is_in_plain_sight }
+import ./stone { Hit, Stone, acts_in_turn, deflected, is_in_plain_sight, turns_a_tick }
 import ./vector { Vector }
 import ./water { Band, Splash, Water }
 
@@ -63,7 +63,7 @@ pub spec fn meets_water_at(ball: Ball, x: F64) -> Bool {
 
 // Where a tick takes the ball among these stones, if it leaves these blurs to be drawn.
 pub spec fn moved(ball: Ball, stones: [Stone], blurs: [Band]) -> Ball {
-  var next = deflected(drifted(ball), stones, blurs)
+  var next = deflected(drifted(ball), stones, blurs, turns_a_tick)
   _ = next.keep_in_bounds()
   next
 }
@@ -76,11 +76,12 @@ pub proof fn a_blurred_stone_is_as_good_as_gone(
   later: [Stone],
   blurs: [Band],
 ) {
-  spec arriving = deflected(drifted(ball), earlier, blurs)
-
   require stone.world == :reflection
-  require if stone.shape.contact(arriving.position, radius) is some(contact) {
-    any band in blurs { band.left <= contact.point.x <= band.right }
+  require every turn in 0..turns_a_tick {
+    arriving = deflected(drifted(ball), earlier + later, blurs, turn)
+    if stone.shape.contact(arriving.position, radius) is some(contact) {
+      any band in blurs { band.left <= contact.point.x <= band.right }
+    }
   }
 
   claim identical(
@@ -102,11 +103,11 @@ pub proof fn a_calm_reflection_is_as_good_as_real(ball: Ball, stones: [Stone]) {
   claim identical(moved(ball, stones, []), moved(ball, made_real, []))
 }
 
-// Whether each stone that the ball touched at a solid part is reported as hit.
+// Whether each stone that bounced the ball is reported as hit.
 pub spec fn reports_each_hit(events: [Event], ball: Ball, stones: [Stone], blurs: [Band]) -> Bool {
-  every i, stone in stones {
-    if acts_in_turn(drifted(ball), stones, i, blurs) {
-      any event in events { event is :hit(hit) and identical(hit.stone, stone) }
+  every turn in 0..turns_a_tick {
+    if acts_in_turn(drifted(ball), stones, blurs, turn) is some(touch) {
+      any event in events { event is :hit(hit) and identical(hit.stone, touch.stone) }
     }
   }
 }

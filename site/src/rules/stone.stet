@@ -1,6 +1,6 @@
 // The obstacles, and the rule that says when one of them acts.
 import ./ball { Ball, radius }
-import ./shape { Shape }
+import ./shape { Contact, Shape }
 import ./vector { Vector, at }
 import ./water { Band, Water }
 import ./world { World }
@@ -45,42 +45,74 @@ pub spec fn acts_on(stone: Stone, ball: Ball, blurs: [Band]) -> Bool {
     and (stone.world == :courtyard or every band in blurs { not band.covers(contact.point.x) })
 }
 
-// The ball once it has bounced off this stone, which is the same whichever world that's in.
-pub spec fn bounced(ball: Ball, stone: Stone) -> Ball {
-  contact = stone.shape.contact(ball.position, radius) else return ball
+// Where the ball touches a part of a stone that's solid.
+pub data Touch { stone: Stone, contact: Contact }
+
+// The ball meets the nearest stone first. A corner that's hidden in a joint is never nearer than
+// the face that hides it, and a bounce off that face takes the ball clear of both. A tie goes by
+// what the bounce would be, so that the order of the stones makes no difference.
+fn Touch.comes_before(self, other: Touch) -> Bool {
+  (own, others) = (@contact, other.contact)
+  if own.depth != others.depth { return own.depth > others.depth }
+  (@stone.kind.springiness, own.normal.y, own.normal.x)
+    > (other.stone.kind.springiness, others.normal.y, others.normal.x)
+}
+
+// One bounce can push the ball into another stone, so a tick has room for this many.
+pub const turns_a_tick = 8
+
+// A bounce can leave the ball this far into a stone, by rounding.
+const leftover_depth = 1e-9
+
+// The first of these stones that the ball meets, among those that act on it.
+pub spec fn first_met(ball: Ball, stones: [Stone], blurs: [Band]) -> Touch? {
+  stone = stones.last() else return none
+  rival = first_met(ball, stones[..stones.size - 1], blurs)
+  if not acts_on(stone, ball, blurs) { return rival }
+  touch = Touch { stone, contact: try stone.shape.contact(ball.position, radius) }
+  if rival is some(other) and not touch.comes_before(other) { rival } else { touch }
+}
+
+// What bounces a ball that's here in this turn of a tick, if anything does.
+pub spec fn met_in_turn(ball: Ball, stones: [Stone], blurs: [Band], turn: Int) -> Touch? {
+  touch = try first_met(ball, stones, blurs)
+  if turn > 0 and touch.contact.depth <= leftover_depth { none } else { touch }
+}
+
+// The ball once it has bounced off a stone, which is the same whichever world that's in.
+pub spec fn bounced(ball: Ball, touch: Touch) -> Ball {
+  contact = touch.contact
   var clear = Ball { ..ball, position: ball.position + contact.normal * contact.depth }
-  _ = clear.rebound(contact.normal, stone.kind.springiness)
+  _ = clear.rebound(contact.normal, touch.stone.kind.springiness)
   clear
 }
 
-// The ball once each of these stones has had its turn.
-pub spec fn deflected(ball: Ball, stones: [Stone], blurs: [Band]) -> Ball {
-  last = stones.last() else return ball
-  arriving = deflected(ball, stones[..stones.size - 1], blurs)
-  if acts_on(last, arriving, blurs) { bounced(arriving, last) } else { arriving }
+// The ball after this many turns of a tick.
+pub spec fn deflected(ball: Ball, stones: [Stone], blurs: [Band], turns: Int) -> Ball {
+  if turns <= 0 { return ball }
+  arriving = deflected(ball, stones, blurs, turns - 1)
+  touch = met_in_turn(arriving, stones, blurs, turns - 1) else return arriving
+  bounced(arriving, touch)
 }
 
-// Whether the stone at `index` acts on the ball, as the stones before it have left that.
-pub spec fn acts_in_turn(ball: Ball, stones: [Stone], index: Int, blurs: [Band]) -> Bool {
-  require 0 <= index < stones.size
-
-  acts_on(stones[index], deflected(ball, stones[..index], blurs), blurs)
+// What bounces the ball in this turn, as the turns before it have left that.
+pub spec fn acts_in_turn(ball: Ball, stones: [Stone], blurs: [Band], turn: Int) -> Touch? {
+  met_in_turn(deflected(ball, stones, blurs, turn), stones, blurs, turn)
 }
 
-// Bounces the ball off this stone, if it touches a part that's solid.
-fn Stone.deflect(self, edit ball: Ball, water: Water) -> Hit? {
-  spec touch = @shape.contact((old ball).position, radius)
-  claim (result is not none) == acts_on(self, old ball, water.blurs())
-  claim if result is some(hit) {
-    identical(hit.stone, self) and touch is some(contact) and identical(hit.point, contact.point)
+fn nearest_touch(ball: Ball, stones: [Stone], water: Water) -> Touch? {
+  claim identical(result, first_met(ball, stones, water.blurs()))
+
+  var nearest: Touch? = none
+  for stone in stones {
+    contact = stone.shape.contact(ball.position, radius) else continue
+    if stone.world == :reflection and not water.is_calm(contact.point.x) { continue }
+    touch = Touch { stone, contact }
+    if nearest is some(other) and not touch.comes_before(other) { continue }
+    nearest = touch
   }
 
-  claim identical(ball, if result is none { old ball } else { bounced(old ball, self) })
-
-  contact = try @shape.contact(ball.position, radius)
-  if @world == :reflection and not water.is_calm(contact.point.x) { return none }
-  ball.position += contact.normal * contact.depth
-  Hit { stone: self, point: contact.point, speed: ball.rebound(contact.normal, @kind.springiness) }
+  nearest
 }
 
 // Whether this hit was on a real stone, or on a reflected one outside every blur that's drawn.
@@ -88,13 +120,13 @@ pub spec fn is_in_plain_sight(hit: Hit, water: Water) -> Bool {
   hit.stone.world == :courtyard or every band in water.blurs() { not band.covers(hit.point.x) }
 }
 
-// Bounces the ball off the stones of both worlds.
+// Bounces the ball off the stones of both worlds, nearest first, until it's clear of them.
 pub fn deflect(edit ball: Ball, stones: [Stone], water: Water) -> List<Hit> {
-  claim identical(ball, deflected(old ball, stones, water.blurs()))
+  claim identical(ball, deflected(old ball, stones, water.blurs(), turns_a_tick))
   claim every hit in result { is_in_plain_sight(hit, water) }
-  claim every i, stone in stones {
-    if acts_in_turn(old ball, stones, i, water.blurs()) {
-      any hit in result { identical(hit.stone, stone) }
+  claim every turn in 0..turns_a_tick {
+    if acts_in_turn(old ball, stones, water.blurs(), turn) is some(touch) {
+      any hit in result { identical(hit.stone, touch.stone) }
     }
   }
 
@@ -104,8 +136,12 @@ pub fn deflect(edit ball: Ball, stones: [Stone], water: Water) -> List<Hit> {
   claim if result.is_empty() { identical(ball, old ball) }
 
   var hits = List<Hit>()
-  for stone in stones {
-    if stone.deflect(edit ball, water) is some(hit) { hits.push(hit) }
+  for turn in 0..turns_a_tick {
+    Touch { stone, contact } = nearest_touch(ball, stones, water) else break
+    if turn > 0 and contact.depth <= leftover_depth { break }
+    ball.position += contact.normal * contact.depth
+    speed = ball.rebound(contact.normal, stone.kind.springiness)
+    hits.push(Hit { stone, point: contact.point, speed })
   }
 
   hits
