@@ -3,6 +3,7 @@ import ./aim { Aim }
 import ./ball { Ball, radius, ticks_a_second }
 import ./prize { Prize }
 import ./stone { Hit, Stone, acts_in_turn, deflected, is_in_plain_sight, turns_a_tick }
+import ./stone_lemmas { deflects_as_if_gone, deflects_as_if_real }
 import ./vector { Vector }
 import ./water { Band, Splash, Water }
 
@@ -88,6 +89,8 @@ pub proof fn a_blurred_stone_is_as_good_as_gone(
     moved(ball, earlier + [stone] + later, blurs),
     moved(ball, earlier + later, blurs),
   )
+
+  deflects_as_if_gone(drifted(ball), earlier, stone, later, blurs, turns_a_tick)
 }
 
 // No splash lets a ball through a real stone.
@@ -95,12 +98,16 @@ pub proof fn blurs_leave_real_stones_solid(ball: Ball, stones: [Stone], blurs: [
   require every stone in stones { stone.world == :courtyard }
 
   claim identical(moved(ball, stones, blurs), moved(ball, stones, []))
+
+  deflects_as_if_real(drifted(ball), stones, stones, blurs, turns_a_tick)
 }
 
 // Over a calm pool, a reflected stone turns the ball exactly as a real one would.
 pub proof fn a_calm_reflection_is_as_good_as_real(ball: Ball, stones: [Stone]) {
   spec made_real = stones.map(stone => Stone { ..stone, world: :courtyard })
   claim identical(moved(ball, stones, []), moved(ball, made_real, []))
+
+  deflects_as_if_real(drifted(ball), stones, made_real, [], turns_a_tick)
 }
 
 // Whether each stone that bounced the ball is reported as hit.
@@ -157,7 +164,18 @@ pub fn Flight.advance(edit self, stones: [Stone], edit water: Water) -> List<Eve
 
   // The water can't settle over a ball that's inside a reflected stone, so none is ever trapped.
   if stone.is_passing_through(ball, stones, water) { water.stir(ball.position.x) }
-  for hit in stone.deflect(edit ball, stones, water) { events.push(:hit(hit)) }
+  hits = stone.deflect(edit ball, stones, water)
+  for hit in hits { events.push(:hit(hit)) }
+  prove every hit in hits {
+    any event in events { event is :hit(other) and identical(other.stone, hit.stone) }
+  }
+
+  prove every turn in 0..turns_a_tick {
+    if acts_in_turn(drifted(old @ball), stones, water.blurs(), turn) is some(touch) {
+      any hit in hits { identical(hit.stone, touch.stone) }
+    }
+  }
+
   prove reports_each_hit(events, old @ball, stones, water.blurs())
 
   knock = ball.keep_in_bounds()

@@ -100,8 +100,32 @@ pub spec fn acts_in_turn(ball: Ball, stones: [Stone], blurs: [Band], turn: Int) 
   met_in_turn(deflected(ball, stones, blurs, turn), stones, blurs, turn)
 }
 
+// After a turn in which nothing bounces the ball, nothing does for the rest of the tick.
+proof fn stays_clear(ball: Ball, stones: [Stone], blurs: [Band], from: Int, to: Int) {
+  require 0 <= from <= to
+
+  claim if acts_in_turn(ball, stones, blurs, from) is none {
+    identical(deflected(ball, stones, blurs, to), deflected(ball, stones, blurs, from))
+      and every turn in from..=to { acts_in_turn(ball, stones, blurs, turn) is none }
+  }
+
+  if from < to { stays_clear(ball, stones, blurs, from, to - 1) }
+}
+
 fn nearest_touch(ball: Ball, stones: [Stone], water: Water) -> Touch? {
   claim identical(result, first_met(ball, stones, water.blurs()))
+  claim (result is none) == every stone in stones { not acts_on(stone, ball, water.blurs()) }
+  claim if result is some(touch) {
+    touch.stone.world == :courtyard or water.is_calm(touch.contact.point.x)
+  }
+
+  // No solid stone is nearer to the ball than the one that's chosen.
+  claim every stone in stones {
+    if acts_on(stone, ball, water.blurs())
+        and stone.shape.contact(ball.position, radius) is some(own) {
+      result is some(touch) and not (own.depth > touch.contact.depth)
+    }
+  }
 
   var nearest: Touch? = none
   for stone in stones {
@@ -137,6 +161,17 @@ pub fn deflect(edit ball: Ball, stones: [Stone], water: Water) -> List<Hit> {
 
   var hits = List<Hit>()
   for turn in 0..turns_a_tick {
+    invariant identical(ball, deflected(old ball, stones, water.blurs(), turn))
+    invariant hits.size == turn
+    invariant every hit in hits { is_in_plain_sight(hit, water) }
+    invariant every earlier in 0..turn {
+      acts_in_turn(old ball, stones, water.blurs(), earlier) is some(touch)
+        and identical(hits[earlier].stone, touch.stone)
+    }
+
+    invariant turn == 0 or any stone in stones { acts_on(stone, old ball, water.blurs()) }
+
+    proof stays_clear(old ball, stones, water.blurs(), turn, turns_a_tick)
     Touch { stone, contact } = nearest_touch(ball, stones, water) else break
     if turn > 0 and contact.depth <= leftover_depth { break }
     ball.position += contact.normal * contact.depth
