@@ -1,6 +1,6 @@
 // The obstacles, and the rule that says when one of them acts.
 import ./ball { Ball, radius }
-import ./shape { Contact, Shape }
+import ./shape { Contact, Corners, Shape }
 import ./vector { Vector, at }
 import ./water { Band, Water }
 import ./world { World }
@@ -26,9 +26,13 @@ pub fn pillar(world: World, x: F64, bottom: F64, top: F64) -> Stone {
 
 // A slab whose upper face runs between these two points.
 pub fn ramp(world: World, left: Vector, right: Vector) -> Stone {
+  Stone { world, kind: :slab, shape: :polygon(ramp_corners(left, right)) }
+}
+
+pub fn ramp_corners(left: Vector, right: Vector) -> Corners {
   along = (right - left).unit()
   under = at(along.y, -along.x) * slab_thickness
-  Stone { world, kind: :slab, shape: :polygon([left + under, right + under, right, left]) }
+  [left + under, right + under, right, left]
 }
 
 pub fn gong(world: World, center: Vector, size: F64) -> Stone {

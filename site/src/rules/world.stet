@@ -3,6 +3,7 @@
 // Everything is described the right way up, by its height above the water, whichever world it's in.
 // So the game has just one ball, which is in both worlds at once, and its two pictures can't drift
 // apart. Only `World.show` turns the reflection upside down.
+import json { Json }
 import ./vector { Vector }
 
 pub const width = 1200.0
@@ -11,6 +12,7 @@ pub const width = 1200.0
 pub const height = 380.0
 
 pub type World = courtyard | reflection
+pub World is Json
 
 pub fn World.other(self) -> World {
   if self == :courtyard { :reflection } else { :courtyard }
