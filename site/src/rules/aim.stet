@@ -1,4 +1,5 @@
 // How a throw is aimed. Aims are whole numbers, so that a good throw can be made again.
+import json { Json }
 import ./ball { Ball }
 import ./vector { Vector, at }
 
@@ -18,6 +19,7 @@ const speed_a_percent = 9.0
 pub type Angle = Int where least_angle <= it <= most_angle
 pub type Power = Int where least_power <= it <= most_power
 pub data Aim { angle: Angle = 30, power: Power = 45 }
+pub Aim is Json
 
 // The aim that points at a place in the picture. Pointing at the ball itself gives none, which is
 // how a throw is called off.

@@ -1,10 +1,8 @@
 import ./piece { Form }
 import ./prize { moon, sun }
+import ./samples { real, reflected }
 import ./stone { gong, pillar, ramp }
 import ./vector { at }
-
-fn real(form: Form) -> Piece { Piece { world: :courtyard, form } }
-fn reflected(form: Form) -> Piece { Piece { world: :reflection, form } }
 
 fn refusal(design: Design, change: Change) -> Flaw? {
   _ = design.changed(change) catch flaw { return flaw }

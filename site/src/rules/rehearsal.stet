@@ -7,9 +7,11 @@ import ./round { Round }
 import ./vector { Vector }
 
 // `path` has the ball's position at each tick, and `pebbles` has where it was as each was dropped.
+// `taps` has that position again for each pebble that has a place of its own, and then that place.
 pub data Rehearsal {
   path: List<Vector> = [],
   pebbles: List<Vector> = [],
+  taps: List<(Vector, F64)> = [],
   events: List<Event> = [],
   is_won: Bool = false,
 }
@@ -23,6 +25,13 @@ pub fn rehearse(courtyard: Courtyard, throw: Solution) -> Rehearsal {
     position = round.ball().position
     if throw.pebbles.has(rehearsal.path.size) and round.drop_pebble(position.x) {
       rehearsal.pebbles.push(position)
+    }
+
+    for tap in throw.taps {
+      if tap.tick == rehearsal.path.size and round.drop_pebble(tap.x) {
+        rehearsal.pebbles.push(position)
+        rehearsal.taps.push((position, tap.x))
+      }
     }
 
     rehearsal.path.push(position)
