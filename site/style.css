@@ -111,7 +111,7 @@ dialog::backdrop { background: #0c122488 }
 .stars .earned { color: var(--gold) }
 .stars .earned svg { fill: currentColor }
 
-.verdict { width: 24rem; text-align: center }
+.verdict { width: 24rem; text-align: center; overflow-wrap: anywhere }
 .verdict .stars { font-size: 2.4rem }
 .verdict .earned { animation: appear 0.45s backwards }
 .verdict .earned:nth-child(2) { animation-delay: 0.15s }
@@ -149,6 +149,9 @@ dialog .row h2 + * { margin-inline-start: auto }
 .help .tale { font: italic 1.15rem var(--font-heading) }
 .help .columns { --column-width: 17rem; --gap: 1rem 2.5rem }
 .help ul { display: grid; gap: 0.6rem; margin: 0; padding-inline-start: 1.1rem; list-style: disc }
+
+/* A toast keeps clear of the main button. */
+.toasts { --toasts-inset: 4rem 1rem auto auto }
 
 .turn-tip { display: none }
 

@@ -1,3 +1,4 @@
+import widgets/toasts { ToastList }
 import widgets/tooltips { Tooltips }
 import ./bars { BottomBar, TopBar }
 import ./keys
@@ -10,6 +11,7 @@ view Page() {
     <div class="stage"><div class="frame"><Stage/></div></div>
     <BottomBar/>
     <OpenSheet/>
+    <ToastList/>
     <Tooltips/>
   </main>
 }

@@ -5,6 +5,7 @@ import ./double_press
 import ./game
 import ./rules/aim { Aim, least_angle, least_power, most_angle, most_power }
 import ./rules/courtyard { Courtyard }
+import ./rules/rehearsal { Rehearsal }
 import ./rules/world { World }
 import ./sounds
 
@@ -58,14 +59,16 @@ view PrizeCount(world: World, noun: Str) {
   <span class="sr-only">" {noun}"</span>
 }
 
-live advice = if game.hint is none {
-  game.round.courtyard.lesson
+live advice = if game.hint is some(hint) {
+  hint_words(game.round.courtyard, hint)
 } else {
-  hint_words(game.round.courtyard)
+  game.round.courtyard.lesson
 }
 
-fn hint_words(courtyard: Courtyard) -> Text {
-  if courtyard.pebbles_a_throw > 0 {
+fn hint_words(courtyard: Courtyard, hint: Rehearsal) -> Text {
+  if not hint.taps.is_empty() {
+    "The ribbon shows the way. A gray mark on it is the moment to drop a pebble, and its ring on the water is the place to tap."
+  } else if not hint.pebbles.is_empty() {
     "The ribbon shows the way. Drop a pebble under the ball as it passes each gray mark."
   } else if not courtyard.spouts.is_empty() {
     "The ribbon shows the way. Throw just as a drip lands."

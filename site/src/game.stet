@@ -1,4 +1,5 @@
 // The state of play, and all that the player can do to it.
+import ./address
 import ./aiming
 import ./picture/effects { Effect }
 import ./progress
@@ -17,7 +18,7 @@ const pebble_tempo = 0.65
 
 pub type Sheet = verdict | courtyards | help
 
-pub var place = Place.listed(progress.first_uncleared else 0)
+pub var place = usual_place()
 pub var round = Round(@place.courtyard())
 
 // The dialog that's open, if any.
@@ -32,6 +33,15 @@ pub var hint: Rehearsal? = none
 tested claim (@hint is not none) == @round.is_hinted
 
 pub live can_drop_pebble = @round.is_flying() and @round.pebbles > 0
+
+// Where the game opens, unless a link says otherwise.
+pub fn usual_place() -> Place { :listed(progress.first_uncleared else 0) }
+
+// Goes where the player has chosen, after which a reload no longer opens a link.
+pub fn go_to(place: Place) {
+  address.forget_link()
+  enter(place)
+}
 
 pub fn enter(place: Place) {
   claim @round.throws == 0 and not @round.is_hinted and @hint is none
@@ -67,10 +77,10 @@ fn begin(take round: Round) {
 }
 
 pub fn go_on() {
-  if @place.next() is some(next) { enter(next) } else { make_a_wish() }
+  if @place.next() is some(next) { go_to(next) } else { make_a_wish() }
 }
 
-pub fn make_a_wish() { enter(:wished(1 + Random.below(9999))) }
+pub fn make_a_wish() { go_to(:wished(1 + Random.below(9999))) }
 
 pub fn open(sheet: Sheet) {
   aiming.let_go()

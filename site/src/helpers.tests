@@ -53,8 +53,8 @@ pub fn throw(tab: BrowserTab, angle: Int, power: Int) {
 }
 
 // Opens the page with few frames a second, which makes a long throw quick to test.
-pub fn open_game() -> BrowserTab {
-  tab = open_tab("/")
+pub fn open_game(address: Str = "/", browser: Str = "tab") -> BrowserTab {
+  tab = open_tab(address, browser: browser)
   tab.set_frame_rate(12)
   wait(200ms)
   tab
@@ -71,4 +71,10 @@ pub fn tap_at(tab: BrowserTab, x: F64, y: F64) {
   point_at(tab, x, y)
   tab.pointer_down()
   tab.pointer_up()
+}
+
+// Opens the list, and gives its count of stars.
+pub fn total_stars(tab: BrowserTab) -> Text {
+  tab.click(css(".place"))
+  tab.texts(css(".total")).join("")
 }

@@ -70,7 +70,7 @@ view Chooser() {
             class="plain"
             aria-current={place == game.place}
             autofocus={place == game.place}
-            on.click={game.enter(place)}
+            on.click={game.go_to(place)}
           >
             <Plan courtyard={courtyard}/>
             <span>{place.title(courtyard.name)}</span>

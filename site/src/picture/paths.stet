@@ -2,9 +2,9 @@
 import browser
 import ../rules/aim { Aim, paw }
 import ../rules/rehearsal { Rehearsal }
-import ../rules/vector { Vector }
+import ../rules/vector { Vector, at }
 import ../rules/world { World }
-import ./pen { Pen, disc, faded, line, oval, ring }
+import ./pen { Pen, disc, faded, isolated, line, oval, ring }
 
 table ink(world: World) -> Str {
   :courtyard  => "#7a1f14"
@@ -31,9 +31,20 @@ pub fn draw_trail(pen: Pen, world: World, trail: [Vector]) {
   stroke_along(pen, trail, 1.5, faded(ink(world), 0.25))
 }
 
-// A ribbon along the whole throw, with a pebble wherever one should be dropped.
+// A ribbon along the whole throw, with a pebble wherever one should be dropped. If a pebble has a
+// place of its own, a dotted line leads to a ring on the water there.
 pub fn draw_hint(pen: Pen, world: World, hint: Rehearsal) {
   stroke_along(pen, hint.path, 12.0, if world == :courtyard { "#14788c55" } else { "#f6c96444" })
+  for (moment, x) in hint.taps {
+    isolated(pen, () => {
+      pen.set_line_dash([1, 9])
+      line(pen, moment, at(x, 0.0), 4.0, if world == :courtyard { "#4b5563" } else { "#d1d5db" })
+    })
+
+    disc(pen, at(x, 0.0), 20.0, "#ffffff")
+    ring(pen, at(x, 0.0), 13.0, 8.0, "#6b7280")
+  }
+
   for place in hint.pebbles {
     oval(pen, place, 15.0, 11.0, "#ffffff")
     oval(pen, place, 12.0, 8.0, "#6b7280")

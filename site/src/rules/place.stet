@@ -1,14 +1,16 @@
 // Which courtyard is being played.
 import ./courtyard { Courtyard }
 import ./courtyards
+import ./link { Clearable }
 import ./wishing
 
-pub type Place = listed(index: Int) | wished(number: Int)
+pub type Place = listed(index: Int) | wished(number: Int) | linked(Clearable)
 
 pub fn Place.courtyard(self) -> Courtyard {
   match self {
     :listed(index) => courtyards.all[index]
     :wished(number) => wishing.wish(number)
+    :linked(courtyard) => courtyard
   }
 }
 
