@@ -94,8 +94,8 @@ h1 {
 
 .sliders input { height: 1.4rem; min-height: 0; margin: 0 }
 .reading { color: var(--foreground); font-variant-numeric: tabular-nums; text-align: end }
-button:not(.primary, .ghost, .plain) { background: #2a3358 }
-button:not(.primary, .ghost, .plain):hover { background: #36416e }
+button:not(.primary, .ghost, .plain, .danger) { background: #2a3358 }
+button:not(.primary, .ghost, .plain, .danger):hover { background: #36416e }
 .main-button { min-width: 7.5rem; min-height: 2.75rem }
 
 .place { flex: 0 1 auto; min-width: 0; font: 1.1rem var(--font-heading) }
@@ -129,7 +129,7 @@ dialog .row h2 + * { margin-inline-start: auto }
   gap: 0.75rem;
 }
 
-.courtyards button {
+.courtyards .plain {
   display: grid;
   gap: 0.2rem;
   align-content: start;
@@ -141,7 +141,13 @@ dialog .row h2 + * { margin-inline-start: auto }
   text-align: start;
 }
 
-.courtyards button:hover, .courtyards button[aria-current="true"] { border-color: var(--gold) }
+.courtyards .plain:hover, .courtyards [aria-current="true"] { border-color: var(--gold) }
+dialog h3 { margin: 0; font: 1.25rem var(--font-heading) }
+.own { margin: 0; padding: 0; list-style: none }
+.own li { position: relative; display: grid; margin: 0 }
+.own .plain span { min-height: 2rem; padding: 0.3rem 2.25rem 0 0 }
+.own .delete { position: absolute; right: 0.2rem; bottom: 0.2rem }
+.own .plain span, dialog.confirm { overflow-wrap: anywhere }
 .wish { justify-content: center }
 .plan { width: 100%; margin-bottom: 0.2rem; border-radius: 4px }
 
@@ -187,4 +193,46 @@ dialog .row h2 + * { margin-inline-start: auto }
   .tally { justify-content: space-around; gap: 0.4rem; margin: 0; font-size: 0.85rem }
   .tools { justify-content: space-around }
   .lesson { min-height: 0; overflow: auto; font-size: 0.95rem }
+}
+
+/* The workshop's bench is beside the picture, or under it on a screen that's upright. */
+main.building { grid-template: auto minmax(0, 1fr) / minmax(0, 1fr) 21rem; column-gap: 1rem }
+.building .top-bar { grid-column: 1 / -1; width: 100% }
+.building .tools { margin-inline-start: auto }
+.building canvas { cursor: default }
+
+.bench {
+  display: grid;
+  gap: 0.75rem;
+  align-content: safe center;
+  padding: 0.25rem;
+  overflow-y: auto;
+}
+
+/* It keeps its height, so that a message never moves a button from under a press. */
+.notice { min-height: 2lh; margin: 0; font: 1rem / 1.25 var(--font-heading) }
+.refusal { color: #ffb4a8 }
+
+.supply, .actions { display: flex; gap: 0.3rem }
+.supply button, .actions button { flex: auto; gap: 0.2rem; padding-inline: 0.3rem }
+
+.settings { display: grid; grid-template-columns: minmax(0, 1fr) auto; gap: 0.75rem }
+.bench label, .pebbles { display: grid; gap: 0.15rem; margin: 0; font-size: 0.85rem; font-weight: 400 }
+.bench input { min-width: 0; font-size: 1rem }
+.pebbles button { flex: 1 }
+.pebbles button[aria-pressed="true"]:not(.plain) { color: var(--night); background: var(--gold) }
+
+@media (orientation: portrait) {
+  main.building {
+    grid-template: auto minmax(0, min(45dvh, (100vw - 1rem) * 760 / 1200)) minmax(0, 1fr) / minmax(0, 1fr);
+    gap: 0.5rem;
+  }
+
+  .building h1 { position: absolute; clip-path: inset(50%) }
+  .bench { gap: 0.5rem; align-content: start; justify-self: center; width: min(100%, 32rem) }
+}
+
+@media (max-height: 32rem) and (orientation: landscape) {
+  .building .top-bar { grid-column: 2; flex-direction: row }
+  .bench { gap: 0.5rem }
 }

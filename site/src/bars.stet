@@ -16,14 +16,16 @@ pub view TopBar() {
       <span>{game.place.title(game.round.courtyard.name)}</span>
       <Icon name={icons.chevron_down}/>
     </button>
-    <Tally/>
+    if not game.is_building { <Tally/> }
     <div class="tools">
-      <Tool
-        label="Hint, which costs a throw"
-        icon={icons.lightbulb}
-        on.click={game.ask_for_hint()}
-      />
-      <Tool label="Start over" icon={icons.rotate_ccw} on.click={game.start_over()}/>
+      if not game.is_building {
+        <Tool
+          label="Hint, which costs a throw"
+          icon={icons.lightbulb}
+          on.click={game.ask_for_hint()}
+        />
+        <Tool label="Start over" icon={icons.rotate_ccw} on.click={game.start_over()}/>
+      }
       <Tool
         label={if sounds.is_muted { "Turn sound on" } else { "Turn sound off" }}
         icon={if sounds.is_muted { icons.volume_x } else { icons.volume_2 }}

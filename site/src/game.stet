@@ -32,6 +32,7 @@ pub var hint: Rehearsal? = none
 // The ribbon and its advice show just while the round counts a hint.
 tested claim (@hint is not none) == @round.is_hinted
 
+pub live is_building = @place is :workshop(_)
 pub live can_drop_pebble = @round.is_flying() and @round.pebbles > 0
 
 // Where the game opens, unless a link says otherwise.

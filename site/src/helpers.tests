@@ -78,3 +78,15 @@ pub fn total_stars(tab: BrowserTab) -> Text {
   tab.click(css(".place"))
   tab.texts(css(".total")).join("")
 }
+
+pub fn open_workshop() -> BrowserTab {
+  tab = open_game()
+  tab.click(css(".place"))
+  tab.click("Build a courtyard")
+  tab
+}
+
+// The names of the player's own courtyards, in the list that's open.
+pub fn own_courtyards(tab: BrowserTab) -> List<Text> { tab.texts(css(".own li")) }
+
+pub fn notice(tab: BrowserTab) -> Text { tab.texts(css(".notice")).join("") }

@@ -31,6 +31,7 @@ pub const commands: List<Command<Order>> = [
 var listener = Listener()
 
 pub fn press(event: KeyEvent) {
+  if game.is_building { return }
   order = @listener.press(event, commands) else return
 
   // Holding Space mustn't throw and then spend a pebble.

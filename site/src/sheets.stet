@@ -1,15 +1,18 @@
 // The dialogs.
 import icons { Icon }
-import widgets/dialog { Dialog }
+import widgets/dialog { Dialog, confirm }
 import widgets/shortcuts
 import ./double_press
+import ./drafts
 import ./game
 import ./keys
 import ./plan { Plan }
 import ./progress
 import ./rules/courtyards
+import ./rules/design { Design }
 import ./rules/place { Place }
 import ./rules/scores { stars_for }
+import ./workshop
 
 pub view OpenSheet() {
   sheet = game.sheet else return
@@ -78,12 +81,51 @@ view Chooser() {
           </button>
         }
       </div>
+      if not drafts.all.is_empty() {
+        <h3>"Your courtyards"</h3>
+        <ul class="courtyards own" tabindex="-1">
+          for (id, draft) in drafts.all key id { <OwnCourtyard id={id} design={draft.design}/> }
+        </ul>
+      }
       <div class="row wish">
+        <button on.click={workshop.build_new()}>
+          <Icon name={icons.hammer}/>"Build a courtyard"
+        </button>
         <span class="muted">"Or let the well make up a new one."</span>
         <button on.click={game.make_a_wish()}><Icon name={icons.sparkles}/>"Make a wish"</button>
       </div>
     </div>
   </GameDialog>
+}
+
+view OwnCourtyard(id: Str, design: Design) {
+  <li>
+    <button
+      class="plain"
+      aria-current={workshop.is_showing(id)}
+      autofocus={workshop.is_showing(id)}
+      on.click={workshop.reopen(id)}
+    >
+      <Plan courtyard={design.courtyard()}/>
+      <span>{design.title()}</span>
+    </button>
+    <button
+      class="ghost icon delete"
+      aria-label="Delete {design.title()}"
+      on.click={ask_to_delete(id, design.title())}
+    >
+      <Icon name={icons.trash}/>
+    </button>
+  </li>
+}
+
+action ask_to_delete(id: Text, title: Text) {
+  skip if running
+
+  detail = "This can't be undone. Any link to it will still work."
+  if await confirm("Delete {title}?", detail: detail, accept: "Delete", is_destructive: true) {
+    workshop.delete(id)
+  }
 }
 
 view Help() {

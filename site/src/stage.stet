@@ -4,9 +4,11 @@ import ./aiming
 import ./double_press
 import ./game
 import ./picture/backdrop { Backdrop }
-import ./picture/scene { Scene }
+import ./picture/scene { Scene, seconds_into }
+import ./picture/sketch { Sketch }
 import ./rules/vector { Vector }
 import ./rules/world { height, width }
+import ./workshop
 
 // The number of the canvas's pixels in a unit of the picture. It goes by tenths, so that both of
 // the canvas's sides are whole numbers.
@@ -42,17 +44,20 @@ fn animate(canvas: HTMLCanvasElement) {
 fn draw(pen: CanvasRenderingContext2D, backdrop: Backdrop) {
   scene = Scene {
     round: game.round,
-    aim: if aiming.is_calling_off { none } else { aiming.aim },
+    aim: if aiming.is_calling_off or game.is_building { none } else { aiming.aim },
     trail: game.trail,
     effects: game.effects,
     hint: game.hint,
   }
 
   scene.draw(pen, backdrop)
+  if game.is_building {
+    Sketch { courtyard: workshop.design.courtyard() }.draw(pen, seconds_into(game.round))
+  }
 }
 
 fn press(event: PointerEvent) {
-  if event.button != 0 or double_press.is_second_half(event) { return }
+  if game.is_building or event.button != 0 or double_press.is_second_half(event) { return }
   point = point_of(event)
   if game.can_drop_pebble { game.drop_pebble(point.x) } else { aiming.take_hold(event.id, point) }
 }

@@ -111,7 +111,7 @@ fn draw_ball(pen: Pen, round: Round) {
   pieces.draw_ball(pen, position)
 }
 
-fn seconds_into(round: Round) -> F64 { F64(round.ticks) / F64(ticks_a_second) }
+pub fn seconds_into(round: Round) -> F64 { F64(round.ticks) / F64(ticks_a_second) }
 
 fn lion_pose(round: Round) -> Pose {
   Pose {

@@ -4,13 +4,16 @@ import ./courtyards
 import ./link { Clearable }
 import ./wishing
 
-pub type Place = listed(index: Int) | wished(number: Int) | linked(Clearable)
+// Nothing is played in the workshop. Its courtyard is the bare scene that the pieces are drawn
+// over, whose light and skyline go by the name.
+pub type Place = listed(index: Int) | wished(number: Int) | linked(Clearable) | workshop(name: Text)
 
 pub fn Place.courtyard(self) -> Courtyard {
   match self {
     :listed(index) => courtyards.all[index]
     :wished(number) => wishing.wish(number)
     :linked(courtyard) => courtyard
+    :workshop(name) => Courtyard { name, lesson: "", stones: [], prizes: [] }
   }
 }
 
@@ -20,7 +23,11 @@ pub fn Place.next(self) -> Place? {
 }
 
 pub fn Place.title(self, name: Str) -> Text {
-  if self is :listed(index) { "{index + 1}. {name}" } else { name }
+  match self {
+    :listed(index) => "{index + 1}. {name}"
+    :workshop(_) => "Workshop"
+    else => name
+  }
 }
 
 expect Place.listed(10).next() == :listed(11)

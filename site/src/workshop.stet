@@ -1,0 +1,110 @@
+// The courtyard that's being built, and all that the player can do to it.
+import page
+import extra/undo
+import ./drafts
+import ./game
+import ./rules/design { Change, Design }
+import ./rules/draft { Draft }
+import ./rules/limits { Flaw }
+import ./rules/supply { Kind }
+
+// What Undo goes back to.
+data Step { design: Design, selected: Int? }
+
+pub var id = ""
+var draft = Draft { started: Clock.now() }
+var history = undo.History<Step>.new(max_steps: Size.max_items())
+
+// The selected piece's position among the design's.
+pub var selected: Int? = none
+
+// Why the latest change wasn't made.
+pub var refusal: Flaw? = none
+
+// A spell of typing in the name is one step for Undo.
+var is_renaming = false
+
+pub live design = @draft.design
+pub live can_undo = @history.can_undo()
+
+// Whether the page is showing this one of the player's courtyards.
+pub fn is_showing(draft_id: Str) -> Bool { game.is_building and @id == draft_id }
+
+pub fn build_new() {
+  draft_id = page.uuid()
+  drafts.save(draft_id, Draft { started: Clock.now() })
+  reopen(draft_id)
+}
+
+pub fn reopen(draft_id: Str) {
+  if draft_id != @id {
+    take_up(drafts.find(draft_id) else return)
+    @id = draft_id
+  }
+
+  show()
+}
+
+pub fn show() {
+  @refusal = none
+  game.go_to(:workshop(@draft.design.title()))
+}
+
+fn take_up(take saved: Draft) {
+  @history.clear()
+  @selected = none
+  @is_renaming = false
+  @draft = saved
+}
+
+// Otherwise the next change, or Undo, would erase the other tab's work.
+pub fn follow_other_tab() {
+  if drafts.find(@id) is some(saved) and saved != @draft { take_up(saved) }
+}
+
+// The list stays open, whatever was behind it.
+pub fn delete(draft_id: Str) {
+  drafts.delete(draft_id)
+  if is_showing(draft_id) {
+    game.go_to(game.usual_place())
+    game.open(:courtyards)
+  }
+}
+
+// Makes a change as one step, or says why not. Returns whether that changed anything.
+fn make(change: Change) -> Bool {
+  before = Step { design: @draft.design, selected: @selected }
+  after = before.design.changed(change) catch flaw {
+    @refusal = flaw
+    return false
+  }
+
+  @refusal = none
+  if after == before.design { return false }
+  if not (@is_renaming and change is :rename(_)) { @history.record(before) }
+  @is_renaming = change is :rename(_)
+  keep(after)
+  true
+}
+
+fn keep(take changed: Design) {
+  @draft.design = changed
+  drafts.save(@id, @draft)
+}
+
+pub fn undo() {
+  var step = Step { design: @draft.design, selected: @selected }
+  if not @history.undo(edit step) { return }
+  @refusal = none
+  @is_renaming = false
+  @selected = step.selected
+  keep(step.design)
+}
+
+pub fn add(kind: Kind) {
+  if make(:add(kind.new_piece(@draft.design))) { @selected = @draft.design.pieces.size - 1 }
+}
+
+pub fn rename(name: Text) { _ = make(:rename(name)) }
+pub fn finish_renaming() { @is_renaming = false }
+pub fn choose_pebbles(count: Size) { _ = make(:choose_pebbles(count)) }
