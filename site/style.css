@@ -216,6 +216,16 @@ main.building { grid-template: auto minmax(0, 1fr) / minmax(0, 1fr) 21rem; colum
 .supply, .actions { display: flex; gap: 0.3rem }
 .supply button, .actions button { flex: auto; gap: 0.2rem; padding-inline: 0.3rem }
 
+.selection { display: flex; gap: 0.3rem }
+.selection select { flex: 1; min-width: 0; margin: 0 }
+
+/* There's always room for a ramp's four numbers, so that selecting a piece moves nothing. */
+.numbers { display: grid; grid-template: repeat(2, 3.9rem) / repeat(2, minmax(0, 1fr)); column-gap: 0.75rem }
+.measure { display: grid; grid-template-columns: auto minmax(0, 1fr) auto; gap: 0.1rem 0.2rem; align-content: start }
+.measure span { grid-column: 1 / -1; font-size: 0.85rem; line-height: 1.2 }
+.measure input { padding-inline: 0; text-align: center; appearance: textfield }
+.measure input::-webkit-inner-spin-button { display: none }
+
 .settings { display: grid; grid-template-columns: minmax(0, 1fr) auto; gap: 0.75rem }
 .bench label, .pebbles { display: grid; gap: 0.15rem; margin: 0; font-size: 0.85rem; font-weight: 400 }
 .bench input { min-width: 0; font-size: 1rem }

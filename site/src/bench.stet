@@ -1,7 +1,8 @@
 // The workshop's controls.
 import icons { Icon }
 import ./rules/limits { most_pebbles }
-import ./rules/supply { Kind }
+import ./rules/piece { Piece, grid }
+import ./rules/supply { Kind, kind_of }
 import ./workshop
 
 pub view Bench() {
@@ -17,6 +18,7 @@ pub view Bench() {
         </button>
       }
     </div>
+    <Selection/>
     <Settings/>
     <div class="actions">
       <button disabled={not workshop.can_undo} on.click={workshop.undo()}>
@@ -25,6 +27,68 @@ pub view Bench() {
       </button>
     </div>
   </section>
+}
+
+// The list reaches any piece, even one that's hidden behind another.
+view Selection() {
+  <div class="selection">
+    <select
+      aria-label="Selected piece"
+      value={workshop.selected}
+      on.change={workshop.select(value)}
+    >
+      <option value="">"Nothing selected"</option>
+      for index, piece in workshop.design.pieces key index {
+        <option value="{index}">"{index + 1}. {name_of(piece)}"</option>
+      }
+    </select>
+    <button disabled={workshop.piece is none} on.click={workshop.flip()}>"Flip"</button>
+    <button disabled={workshop.piece is none} on.click={workshop.remove()}>"Remove"</button>
+  </div>
+  <div class="numbers">
+    // What's half typed for one piece mustn't go to the next.
+    if workshop.piece is some(piece) { <Numbers key={workshop.selected} piece={piece}/> }
+  </div>
+}
+
+fn name_of(piece: Piece) -> Text {
+  kind = kind_of(piece)
+  if piece.is_prize() { return kind.label }
+  if piece.world == :courtyard { "Real {kind.name}" } else { "Reflected {kind.name}" }
+}
+
+view Numbers(piece: Piece) {
+  for index, label in piece.form.labels() key index {
+    number = piece.form.numbers()[index]
+    <div class="measure">
+      <span aria-hidden="true">{label}</span>
+      <Nudge
+        label="{label} minus {grid}"
+        icon={icons.minus}
+        on.click={workshop.set_number(index, number - grid)}
+      />
+      <input
+        type="number"
+        aria-label={label}
+        step={grid}
+        value={number}
+        on.change={workshop.set_number(index, value)}
+      />
+      <Nudge
+        label="{label} plus {grid}"
+        icon={icons.plus}
+        on.click={workshop.set_number(index, number + grid)}
+      />
+    </div>
+  }
+}
+
+// These are for a finger, which can't drag to the nearest ten. In the field, the arrows do the
+// same.
+view Nudge(label: Str, icon: icons.Drawing, on.click) {
+  <button class="icon" tabindex="-1" aria-label={label} on.click={on.click()}>
+    <Icon name={icon}/>
+  </button>
 }
 
 view Settings() {

@@ -90,3 +90,21 @@ pub fn open_workshop() -> BrowserTab {
 pub fn own_courtyards(tab: BrowserTab) -> List<Text> { tab.texts(css(".own li")) }
 
 pub fn notice(tab: BrowserTab) -> Text { tab.texts(css(".notice")).join("") }
+
+// The selected piece's numbers.
+pub fn numbers(tab: BrowserTab) -> List<Text> {
+  labels = tab.texts(css(".measure > span"))
+  labels.map(label => tab.value(label))
+}
+
+pub fn set_number(tab: BrowserTab, label: Str, number: Int) {
+  tab.type(label, "{number}")
+  tab.press("enter")
+}
+
+// Adds a piece of this kind, and types in its numbers from the last to the first.
+pub fn add_piece(tab: BrowserTab, kind: Str, wanted: [Int]) {
+  tab.click("Add a {kind}")
+  for i, label in reverse tab.texts(css(".measure > span")) { set_number(tab, label, wanted[i]) }
+  expect numbers(tab) == wanted.map(number => "{number}")
+}

@@ -6,6 +6,7 @@ import ./game
 import ./rules/design { Change, Design }
 import ./rules/draft { Draft }
 import ./rules/limits { Flaw }
+import ./rules/piece { Piece }
 import ./rules/supply { Kind }
 
 // What Undo goes back to.
@@ -25,6 +26,7 @@ pub var refusal: Flaw? = none
 var is_renaming = false
 
 pub live design = @draft.design
+pub live piece: Piece? = @selected.map(index => copy @design.pieces[index])
 pub live can_undo = @history.can_undo()
 
 // Whether the page is showing this one of the player's courtyards.
@@ -103,6 +105,26 @@ pub fn undo() {
 
 pub fn add(kind: Kind) {
   if make(:add(kind.new_piece(@draft.design))) { @selected = @draft.design.pieces.size - 1 }
+}
+
+pub fn select(index: Int?) {
+  @selected = index
+  @refusal = none
+}
+
+fn alter(altered: fn(Piece) -> Piece) {
+  index = @selected else return
+  _ = make(:replace(index, altered(@draft.design.pieces[index])))
+}
+
+pub fn flip() { alter(it => it.flipped()) }
+
+pub fn set_number(index: Int, number: Int) {
+  alter(it => Piece { ..it, form: it.form.with_number(index, number) })
+}
+
+pub fn remove() {
+  if make(:remove(@selected else return)) { @selected = none }
 }
 
 pub fn rename(name: Text) { _ = make(:rename(name)) }
