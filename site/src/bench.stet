@@ -1,5 +1,6 @@
 // The workshop's controls.
 import icons { Icon }
+import ./dragging
 import ./rules/limits { most_pebbles }
 import ./rules/piece { Piece, grid }
 import ./rules/supply { Kind, kind_of }
@@ -42,12 +43,12 @@ view Selection() {
         <option value="{index}">"{index + 1}. {name_of(piece)}"</option>
       }
     </select>
-    <button disabled={workshop.piece is none} on.click={workshop.flip()}>"Flip"</button>
-    <button disabled={workshop.piece is none} on.click={workshop.remove()}>"Remove"</button>
+    <button disabled={dragging.piece is none} on.click={workshop.flip()}>"Flip"</button>
+    <button disabled={dragging.piece is none} on.click={workshop.remove()}>"Remove"</button>
   </div>
   <div class="numbers">
     // What's half typed for one piece mustn't go to the next.
-    if workshop.piece is some(piece) { <Numbers key={workshop.selected} piece={piece}/> }
+    if dragging.piece is some(piece) { <Numbers key={workshop.selected} piece={piece}/> }
   </div>
 }
 

@@ -1,6 +1,7 @@
 // The state of play, and all that the player can do to it.
 import ./address
 import ./aiming
+import ./dragging
 import ./picture/effects { Effect }
 import ./progress
 import ./rules/aim { Aim }
@@ -69,6 +70,7 @@ pub fn start_over() {
 
 fn begin(take round: Round) {
   show_verdict.stop()
+  dragging.let_go()
   @round = round
   @trail = []
   @effects = []
@@ -84,6 +86,7 @@ pub fn go_on() {
 pub fn make_a_wish() { go_to(:wished(1 + Random.below(9999))) }
 
 pub fn open(sheet: Sheet) {
+  dragging.let_go()
   aiming.let_go()
   @sheet = sheet
 }

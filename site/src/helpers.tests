@@ -108,3 +108,12 @@ pub fn add_piece(tab: BrowserTab, kind: Str, wanted: [Int]) {
   for i, label in reverse tab.texts(css(".measure > span")) { set_number(tab, label, wanted[i]) }
   expect numbers(tab) == wanted.map(number => "{number}")
 }
+
+// Drags the mouse from one place in the picture to another, by way of the place between them.
+pub fn drag(tab: BrowserTab, from: (F64, F64), to: (F64, F64)) {
+  point_at(tab, from.0, from.1)
+  tab.pointer_down()
+  point_at(tab, (from.0 + to.0) / 2.0, (from.1 + to.1) / 2.0)
+  point_at(tab, to.0, to.1)
+  tab.pointer_up()
+}

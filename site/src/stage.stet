@@ -2,13 +2,13 @@
 import browser
 import ./aiming
 import ./double_press
+import ./dragging
 import ./game
 import ./picture/backdrop { Backdrop }
 import ./picture/scene { Scene, seconds_into }
 import ./picture/sketch { Sketch }
 import ./rules/vector { Vector }
 import ./rules/world { height, width }
-import ./workshop
 
 // The number of the canvas's pixels in a unit of the picture. It goes by tenths, so that both of
 // the canvas's sides are whole numbers.
@@ -52,17 +52,41 @@ fn draw(pen: CanvasRenderingContext2D, backdrop: Backdrop) {
 
   scene.draw(pen, backdrop)
   if game.is_building {
-    Sketch { courtyard: workshop.design.courtyard() }.draw(pen, seconds_into(game.round))
+    sketch = Sketch {
+      courtyard: dragging.design.courtyard(),
+      selected: dragging.piece,
+      is_refused: dragging.is_refused,
+      pixel: width / F64(max(pen.canvas.client_width, 1)),
+    }
+
+    sketch.draw(pen, seconds_into(game.round))
   }
 }
 
 fn press(event: PointerEvent) {
-  if game.is_building or event.button != 0 or double_press.is_second_half(event) { return }
+  if event.button != 0 or double_press.is_second_half(event) { return }
   point = point_of(event)
-  if game.can_drop_pebble { game.drop_pebble(point.x) } else { aiming.take_hold(event.id, point) }
+  if game.is_building {
+    dragging.take_hold(event, point, width / event.width)
+  } else if game.can_drop_pebble {
+    game.drop_pebble(point.x)
+  } else {
+    aiming.take_hold(event.id, point)
+  }
+}
+
+fn move(event: PointerEvent) {
+  dragging.move(event.id, point_of(event))
+  aiming.move(event.id, point_of(event))
+}
+
+fn cancel(event: PointerEvent) {
+  dragging.cancel(event.id)
+  aiming.let_go()
 }
 
 fn release(event: PointerEvent) {
+  dragging.release(event.id)
   if not aiming.is_held_by(event.id) { return }
   if aiming.is_calling_off { aiming.let_go() } else { game.throw() }
 }
@@ -78,8 +102,8 @@ pub view Stage() {
     aria-label="A courtyard above a pool"
     on.mount={await animate(element)}
     on.pointerdown={press(event)}
-    on.pointermove={aiming.move(event.id, point_of(event))}
+    on.pointermove={move(event)}
     on.pointerup={release(event)}
-    on.pointercancel={aiming.let_go()}
+    on.pointercancel={cancel(event)}
   ></canvas>
 }

@@ -2,6 +2,7 @@
 import page
 import extra/undo
 import ./drafts
+import ./dragging
 import ./game
 import ./rules/design { Change, Design }
 import ./rules/draft { Draft }
@@ -26,7 +27,6 @@ pub var refusal: Flaw? = none
 var is_renaming = false
 
 pub live design = @draft.design
-pub live piece: Piece? = @selected.map(index => copy @design.pieces[index])
 pub live can_undo = @history.can_undo()
 
 // Whether the page is showing this one of the player's courtyards.
@@ -53,6 +53,7 @@ pub fn show() {
 }
 
 fn take_up(take saved: Draft) {
+  dragging.let_go()
   @history.clear()
   @selected = none
   @is_renaming = false
@@ -73,15 +74,20 @@ pub fn delete(draft_id: Str) {
   }
 }
 
+// What a change would give. If it would break a limit, the page says why.
+fn consider(change: Change) -> Design? {
+  @refusal = none
+  @draft.design.changed(change) catch flaw {
+    @refusal = flaw
+    return none
+  }
+}
+
 // Makes a change as one step, or says why not. Returns whether that changed anything.
 fn make(change: Change) -> Bool {
+  dragging.let_go()
   before = Step { design: @draft.design, selected: @selected }
-  after = before.design.changed(change) catch flaw {
-    @refusal = flaw
-    return false
-  }
-
-  @refusal = none
+  after = consider(change) else return false
   if after == before.design { return false }
   if not (@is_renaming and change is :rename(_)) { @history.record(before) }
   @is_renaming = change is :rename(_)
@@ -95,6 +101,7 @@ fn keep(take changed: Design) {
 }
 
 pub fn undo() {
+  dragging.let_go()
   var step = Step { design: @draft.design, selected: @selected }
   if not @history.undo(edit step) { return }
   @refusal = none
@@ -108,6 +115,7 @@ pub fn add(kind: Kind) {
 }
 
 pub fn select(index: Int?) {
+  dragging.let_go()
   @selected = index
   @refusal = none
 }
@@ -117,6 +125,8 @@ fn alter(altered: fn(Piece) -> Piece) {
   _ = make(:replace(index, altered(@draft.design.pieces[index])))
 }
 
+pub fn preview(piece: Piece) -> Design? { consider(:replace(try @selected, piece)) }
+pub fn replace_selected(piece: Piece) { alter(_ => piece) }
 pub fn flip() { alter(it => it.flipped()) }
 
 pub fn set_number(index: Int, number: Int) {
