@@ -1,8 +1,11 @@
 // Playing by the keyboard. One list feeds both the keys and the help.
 import widgets/shortcuts { Command, Listener }
 import ./aiming
+import ./dragging
 import ./game
+import ./rules/piece { grid }
 import ./sounds
+import ./workshop
 
 pub type Order =
   | act
@@ -10,11 +13,17 @@ pub type Order =
   | call_back
   | hint
   | start_over
+  | move(across: Int, up: Int)
+  | select_next
+  | flip
+  | remove
+  | undo
+  | let_go
   | choose
   | mute
   | help
 
-pub const commands: List<Command<Order>> = [
+const playing: List<Command<Order>> = [
   Command { id: :act, label: "Throw, or drop a pebble under the ball", keys: "space" },
   Command { id: :nudge(1, 0), label: "Aim higher", keys: "up" },
   Command { id: :nudge(-1, 0), label: "Aim lower", keys: "down" },
@@ -23,25 +32,47 @@ pub const commands: List<Command<Order>> = [
   Command { id: :call_back, label: "Call the ball back", keys: "escape" },
   Command { id: :hint, label: "Hint, which costs a throw", keys: "h" },
   Command { id: :start_over, label: "Start over", keys: "r" },
+]
+
+const building: List<Command<Order>> = [
+  Command { id: :select_next, label: "Select the next piece", keys: "n" },
+  Command { id: :move(0, grid), label: "Move it up", keys: "up" },
+  Command { id: :move(0, -grid), label: "Move it down", keys: "down" },
+  Command { id: :move(grid, 0), label: "Move it right", keys: "right" },
+  Command { id: :move(-grid, 0), label: "Move it left", keys: "left" },
+  Command { id: :flip, label: "Flip it", keys: "f" },
+  Command { id: :remove, label: "Remove it", keys: "delete" },
+  Command { id: :undo, label: "Undo", keys: "mod+z" },
+  Command { id: :let_go, label: "Call off a drag", keys: "escape" },
+]
+
+const everywhere: List<Command<Order>> = [
   Command { id: :choose, label: "Choose a courtyard", keys: "c" },
   Command { id: :mute, label: "Sound on or off", keys: "m" },
   Command { id: :help, label: "How to play", keys: "?" },
 ]
 
+pub live commands = (if game.is_building { building } else { playing }) + everywhere
+
 var listener = Listener()
 
 pub fn press(event: KeyEvent) {
-  if game.is_building { return }
-  order = @listener.press(event, commands) else return
+  order = @listener.press(event, @commands) else return
 
   // Holding Space mustn't throw and then spend a pebble.
-  if event.repeat and order is not :nudge(_, _) { return }
+  if event.repeat and order is not :nudge(_, _) | :move(_, _) { return }
   match order {
     :act => if game.can_drop_pebble { game.drop_pebble_under_ball() } else { game.throw() }
     :nudge(angle, power) => aiming.set(aiming.aim.nudged(angle, power))
     :call_back => game.call_back()
     :hint => game.ask_for_hint()
     :start_over => game.start_over()
+    :move(across, up) => workshop.move(across, up)
+    :select_next => workshop.select_next()
+    :flip => workshop.flip()
+    :remove => workshop.remove()
+    :undo => workshop.undo()
+    :let_go => dragging.let_go()
     :choose => game.open(:courtyards)
     :mute => sounds.toggle()
     :help => game.open(:help)

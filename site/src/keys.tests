@@ -1,5 +1,5 @@
 import test_tabs { css }
-import ./helpers { choose, open_game, point_at, readings, tally }
+import ./helpers { choose, numbers, open_game, open_workshop, point_at, readings, tally }
 
 with test_tabs
 
@@ -72,4 +72,41 @@ test "the game's keys do nothing while the help is open" {
   tab.press("up")
   tab.press("escape")
   expect tab.count(css("dialog")) == 0 and readings(tab) == ["30°", "45%"]
+}
+
+test "in the workshop, keys select, move, flip and remove a piece, and undo that" {
+  tab = open_workshop()
+  for button in ["Add a sun", "Add a gong"] { tab.press_in(button, "space") }
+  for key in ["n", "up", "up", "left"] { tab.press(key) }
+  expect numbers(tab) == ["690", "240"]
+
+  // A moon that goes up the screen comes nearer to the waterline.
+  for key in ["f", "up", "up", "down", "right"] { tab.press(key) }
+  expect numbers(tab) == ["700", "230"]
+  for key in ["delete", "n"] { tab.press(key) }
+  expect numbers(tab) == ["700", "120", "50"]
+  for key in ["ctrl+z", "ctrl+z", "?"] { tab.press(key) }
+  expect numbers(tab) == ["690", "230"]
+  expect tab.has_text(css("dialog"), "Flip it") and not tab.has_text(css("dialog"), "Aim higher")
+}
+
+test "typing a name is only typing" {
+  tab = open_workshop()
+  tab.click("Add a sun")
+  tab.type("Name", "chrome harbor? fnt")
+  for key in ["left", "delete"] { tab.press(key) }
+  expect tab.value("Name") == "chrome harbor? fn" and tab.count(css("dialog")) == 0
+  expect tab.is_visible("Turn sound off") and tab.texts(css("option"))[1..] == ["1. Sun"]
+  expect numbers(tab) == ["700", "220"]
+}
+
+test "Escape calls off the drag of a piece" {
+  tab = open_workshop()
+  tab.click("Add a sun")
+  point_at(tab, 700.0, 220.0)
+  tab.pointer_down()
+  point_at(tab, 500.0, 220.0)
+  tab.press("escape")
+  tab.pointer_up()
+  expect numbers(tab) == ["700", "220"]
 }

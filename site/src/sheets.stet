@@ -134,25 +134,44 @@ view Help() {
       <div class="row"><h2>"How to play"</h2><CloseButton/></div>
       <p class="tale">"A lion looks into a pool, and sees a courtyard that is slightly wrong."</p>
       <div class="columns">
-        <ul>
-          <li>
-            "Drag out from the ball and let go to throw. To change your mind, drag back to the ball."
-          </li>
-          <li>"The two balls are always mirror images. Whatever turns one turns them both."</li>
-          <li>
-            "A splash blurs the pool for a moment, and a blurred stone stops nothing. A low throw skips."
-          </li>
-          <li>
-            "Where you have pebbles, tap during a throw to make a splash of your own. Time runs slower until they're spent."
-          </li>
-          <li>
-            "Your ball collects suns, and its reflection collects moons. Get them all in one throw for three stars, or in up to three throws for two."
-          </li>
-        </ul>
+        if game.is_building { <HowToBuild/> } else { <HowToThrow/> }
         <shortcuts.Sheet commands={keys.commands}/>
       </div>
     </div>
   </GameDialog>
+}
+
+view HowToThrow() {
+  <ul>
+    <li>
+      "Drag out from the ball and let go to throw. To change your mind, drag back to the ball."
+    </li>
+    <li>"The two balls are always mirror images. Whatever turns one turns them both."</li>
+    <li>
+      "A splash blurs the pool for a moment, and a blurred stone stops nothing. A low throw skips."
+    </li>
+    <li>
+      "Where you have pebbles, tap during a throw to make a splash of your own. Time runs slower until they're spent."
+    </li>
+    <li>
+      "Your ball collects suns, and its reflection collects moons. Get them all in one throw for three stars, or in up to three throws for two."
+    </li>
+  </ul>
+}
+
+view HowToBuild() {
+  <ul>
+    <li>
+      "Add up to twelve stones and eight prizes. Drag one to move it, or drag a handle to resize it."
+    </li>
+    <li>
+      "You can also type a piece's numbers: its distance from the left, and its height from the waterline."
+    </li>
+    <li>"Flip sends a piece to the same place in the other world, where a sun becomes a moon."</li>
+    <li>
+      "Try it, and your last throw's path stays drawn, to hang prizes along. Clear it in one throw to get a link."
+    </li>
+  </ul>
 }
 
 view CloseButton() {

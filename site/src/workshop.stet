@@ -6,6 +6,7 @@ import ./dragging
 import ./game
 import ./rules/design { Change, Design }
 import ./rules/draft { Draft }
+import ./rules/grip { pulled }
 import ./rules/limits { Flaw }
 import ./rules/piece { Piece }
 import ./rules/supply { Kind }
@@ -120,6 +121,11 @@ pub fn select(index: Int?) {
   @refusal = none
 }
 
+pub fn select_next() {
+  count = @draft.design.pieces.size
+  if count > 0 { select(@selected.map(index => (index + 1) % count) else 0) }
+}
+
 fn alter(altered: fn(Piece) -> Piece) {
   index = @selected else return
   _ = make(:replace(index, altered(@draft.design.pieces[index])))
@@ -128,6 +134,14 @@ fn alter(altered: fn(Piece) -> Piece) {
 pub fn preview(piece: Piece) -> Design? { consider(:replace(try @selected, piece)) }
 pub fn replace_selected(piece: Piece) { alter(_ => piece) }
 pub fn flip() { alter(it => it.flipped()) }
+
+// `up` is up the screen, which in the reflection is toward the waterline.
+pub fn move(across: Int, up: Int) {
+  alter(it => Piece {
+    ..it,
+    form: pulled(it.form, :whole, across, if it.world == :courtyard { up } else { -up }),
+  })
+}
 
 pub fn set_number(index: Int, number: Int) {
   alter(it => Piece { ..it, form: it.form.with_number(index, number) })
