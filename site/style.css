@@ -100,7 +100,8 @@ button:not(.primary, .ghost, .plain, .danger):hover { background: #36416e }
 
 .place { flex: 0 1 auto; min-width: 0; font: 1.1rem var(--font-heading) }
 .place span { overflow: hidden; text-overflow: ellipsis }
-.tools { display: flex; font-size: 1.1rem }
+.tools { display: flex; align-items: center; font-size: 1.1rem }
+.back { margin-inline-end: 0.25rem; padding-inline: 0.5rem; font-size: 0.8rem }
 
 
 dialog { border-color: #8a6636; background: #141b36 }
@@ -191,7 +192,8 @@ dialog h3 { margin: 0; font: 1.25rem var(--font-heading) }
   .stage { grid-area: 1 / 1 / 3 / 2 }
   .top-bar, .bottom-bar { flex-direction: column; align-items: stretch; gap: 0.25rem; width: 100% }
   .tally { justify-content: space-around; gap: 0.4rem; margin: 0; font-size: 0.85rem }
-  .tools { justify-content: space-around }
+  .tools { flex-wrap: wrap; justify-content: space-around }
+  .back { flex-basis: 100%; margin: 0 }
   .lesson { min-height: 0; overflow: auto; font-size: 0.95rem }
 }
 

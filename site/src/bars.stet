@@ -8,6 +8,7 @@ import ./rules/courtyard { Courtyard }
 import ./rules/rehearsal { Rehearsal }
 import ./rules/world { World }
 import ./sounds
+import ./workshop
 
 pub view TopBar() {
   <header class="top-bar">
@@ -18,12 +19,16 @@ pub view TopBar() {
     </button>
     if not game.is_building { <Tally/> }
     <div class="tools">
-      if not game.is_building {
+      if game.is_trial {
+        <button class="small back" on.click={workshop.show()}>"Back to building"</button>
+      } else if not game.is_building {
         <Tool
           label="Hint, which costs a throw"
           icon={icons.lightbulb}
           on.click={game.ask_for_hint()}
         />
+      }
+      if not game.is_building {
         <Tool label="Start over" icon={icons.rotate_ccw} on.click={game.start_over()}/>
       }
       <Tool

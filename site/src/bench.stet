@@ -1,5 +1,6 @@
 // The workshop's controls.
 import icons { Icon }
+import ./double_press
 import ./dragging
 import ./rules/limits { most_pebbles }
 import ./rules/piece { Piece, grid }
@@ -25,6 +26,16 @@ pub view Bench() {
       <button disabled={not workshop.can_undo} on.click={workshop.undo()}>
         <Icon name={icons.undo_2}/>
         "Undo"
+      </button>
+      <button
+        class="primary"
+        on.click={
+          double_press.note_first_half(event)
+          workshop.try_it()
+        }
+      >
+        <Icon name={icons.play}/>
+        "Try it"
       </button>
     </div>
   </section>

@@ -13,6 +13,8 @@ import ./rules/round { Round }
 import ./rules/scores { Throws }
 import ./rules/vector { Vector }
 import ./sounds
+import ./trial
+import ./workshop
 
 // Time runs at this rate while there's a pebble to drop, so that a person can pick the moment.
 const pebble_tempo = 0.65
@@ -34,6 +36,7 @@ pub var hint: Rehearsal? = none
 tested claim (@hint is not none) == @round.is_hinted
 
 pub live is_building = @place is :workshop(_)
+pub live is_trial = @place is :trial(_)
 pub live can_drop_pebble = @round.is_flying() and @round.pebbles > 0
 
 // Where the game opens, unless a link says otherwise.
@@ -80,6 +83,7 @@ fn begin(take round: Round) {
 }
 
 pub fn go_on() {
+  if @is_trial { return workshop.show() }
   if @place.next() is some(next) { go_to(next) } else { make_a_wish() }
 }
 
@@ -98,7 +102,7 @@ pub fn ask_for_hint() {
   // Unless the hint is counted, nothing is shown and the aim stays as it was.
   claim @round.is_hinted or (identical(@hint, old @hint) and aiming.aim == old aiming.aim)
 
-  if @round.is_won() { return }
+  if @round.is_won() or @is_trial { return }
   @round.take_hint()
   aiming.set(@round.courtyard.solution.aim)
   @hint = rehearse(@round.courtyard, @round.courtyard.solution)
@@ -110,6 +114,7 @@ pub fn throw() {
   if not @round.throw(chosen) { return }
   aiming.set(chosen)
   @trail = []
+  if @is_trial { trial.note_throw() }
   sounds.play_throw()
 }
 
@@ -148,7 +153,9 @@ fn tick() {
   was_won = @round.is_won()
   for event in @round.tick() { announce(event) }
   if @round.is_won() and not was_won { win() }
-  if @round.is_flying() { @trail.push(@round.ball().position) }
+  if not @round.is_flying() { return }
+  @trail.push(@round.ball().position)
+  if @is_trial { trial.note_position(@round.ball().position) }
 }
 
 fn announce(event: Event) {

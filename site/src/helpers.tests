@@ -117,3 +117,10 @@ pub fn drag(tab: BrowserTab, from: (F64, F64), to: (F64, F64)) {
   point_at(tab, to.0, to.1)
   tab.pointer_up()
 }
+
+// Suns at (400, 260) and (800, 160), and a moon at (600, 270), which is left selected.
+pub fn build_arch(tab: BrowserTab) {
+  add_piece(tab, "sun", [400, 260])
+  add_piece(tab, "sun", [800, 160])
+  add_piece(tab, "moon", [600, 270])
+}

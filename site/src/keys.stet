@@ -19,6 +19,8 @@ pub type Order =
   | remove
   | undo
   | let_go
+  | try_it
+  | go_back
   | choose
   | mute
   | help
@@ -44,7 +46,11 @@ const building: List<Command<Order>> = [
   Command { id: :remove, label: "Remove it", keys: "delete" },
   Command { id: :undo, label: "Undo", keys: "mod+z" },
   Command { id: :let_go, label: "Call off a drag", keys: "escape" },
+  Command { id: :try_it, label: "Try it", keys: "t" },
 ]
+
+const trying = playing.filter(command => command.id != :hint)
+  + [Command { id: Order.go_back, label: "Back to building", keys: "b" }]
 
 const everywhere: List<Command<Order>> = [
   Command { id: :choose, label: "Choose a courtyard", keys: "c" },
@@ -52,7 +58,11 @@ const everywhere: List<Command<Order>> = [
   Command { id: :help, label: "How to play", keys: "?" },
 ]
 
-pub live commands = (if game.is_building { building } else { playing }) + everywhere
+pub live commands = match game.place {
+  :workshop(_) => building + everywhere
+  :trial(_) => trying + everywhere
+  else => playing + everywhere
+}
 
 var listener = Listener()
 
@@ -73,6 +83,8 @@ pub fn press(event: KeyEvent) {
     :remove => workshop.remove()
     :undo => workshop.undo()
     :let_go => dragging.let_go()
+    :try_it => workshop.try_it()
+    :go_back => workshop.show()
     :choose => game.open(:courtyards)
     :mute => sounds.toggle()
     :help => game.open(:help)

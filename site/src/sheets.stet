@@ -46,12 +46,24 @@ view Verdict() {
       <p>
         "You cleared {game.round.courtyard.name} in {@throws.with_noun("throw")}"
         if game.round.is_hinted { ", counting the hint." } else { "." }
-        if @throws > 1 { " It can be done in one." }
+        if @throws > 1 {
+          if game.is_trial {
+            " Clear it in one throw to share it."
+          } else {
+            " It can be done in one."
+          }
+        }
       </p>
       <div class="row">
         <button on.click={game.start_over()}>"Play again"</button>
         <button class="primary" autofocus on.click={game.go_on()}>
-          if game.place.next() is none { "Make a wish" } else { "Next courtyard" }
+          if game.is_trial {
+            "Back to building"
+          } else if game.place.next() is none {
+            "Make a wish"
+          } else {
+            "Next courtyard"
+          }
         </button>
       </div>
     </div>

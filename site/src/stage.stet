@@ -9,6 +9,7 @@ import ./picture/scene { Scene, seconds_into }
 import ./picture/sketch { Sketch }
 import ./rules/vector { Vector }
 import ./rules/world { height, width }
+import ./trial
 
 // The number of the canvas's pixels in a unit of the picture. It goes by tenths, so that both of
 // the canvas's sides are whole numbers.
@@ -54,6 +55,7 @@ fn draw(pen: CanvasRenderingContext2D, backdrop: Backdrop) {
   if game.is_building {
     sketch = Sketch {
       courtyard: dragging.design.courtyard(),
+      path: trial.path,
       selected: dragging.piece,
       is_refused: dragging.is_refused,
       pixel: width / F64(max(pen.canvas.client_width, 1)),

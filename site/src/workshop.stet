@@ -10,6 +10,7 @@ import ./rules/grip { pulled }
 import ./rules/limits { Flaw }
 import ./rules/piece { Piece }
 import ./rules/supply { Kind }
+import ./trial
 
 // What Undo goes back to.
 data Step { design: Design, selected: Int? }
@@ -30,8 +31,8 @@ var is_renaming = false
 pub live design = @draft.design
 pub live can_undo = @history.can_undo()
 
-// Whether the page is showing this one of the player's courtyards.
-pub fn is_showing(draft_id: Str) -> Bool { game.is_building and @id == draft_id }
+// Whether this one of the player's courtyards is being built or tried.
+pub fn is_showing(draft_id: Str) -> Bool { (game.is_building or game.is_trial) and @id == draft_id }
 
 pub fn build_new() {
   draft_id = page.uuid()
@@ -43,6 +44,7 @@ pub fn reopen(draft_id: Str) {
   if draft_id != @id {
     take_up(drafts.find(draft_id) else return)
     @id = draft_id
+    trial.forget()
   }
 
   show()
@@ -52,6 +54,8 @@ pub fn show() {
   @refusal = none
   game.go_to(:workshop(@draft.design.title()))
 }
+
+pub fn try_it() { game.go_to(:trial(@draft.design)) }
 
 fn take_up(take saved: Draft) {
   dragging.let_go()

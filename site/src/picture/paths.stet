@@ -31,6 +31,11 @@ pub fn draw_trail(pen: Pen, world: World, trail: [Vector]) {
   stroke_along(pen, trail, 1.5, faded(ink(world), 0.25))
 }
 
+// In the workshop it's bolder, to hang prizes along. `pixel` is the size of a screen pixel.
+pub fn draw_tried_path(pen: Pen, world: World, path: [Vector], pixel: F64) {
+  stroke_along(pen, path, max(4.0, 2.0 * pixel), ink(world))
+}
+
 // A ribbon along the whole throw, with a pebble wherever one should be dropped. If a pebble has a
 // place of its own, a dotted line leads to a ring on the water there.
 pub fn draw_hint(pen: Pen, world: World, hint: Rehearsal) {

@@ -3,13 +3,22 @@ import browser
 import ../rules/courtyard { Courtyard }
 import ../rules/grip { handles, prize_radius }
 import ../rules/piece { Piece }
+import ../rules/vector { Vector }
+import ../rules/world { World }
+import ./paths
 import ./pen { Pen, disc, in_world, ring }
 import ./pieces
 import ./stones
 
 // `is_refused` is true while a drag asks for a place that breaks a limit. `pixel` is the size of a
 // screen pixel, by which the marks stay easy to see on a phone.
-pub data Sketch { courtyard: Courtyard, selected: Piece?, is_refused: Bool, pixel: F64 }
+pub data Sketch {
+  courtyard: Courtyard,
+  path: [Vector],
+  selected: Piece?,
+  is_refused: Bool,
+  pixel: F64,
+}
 
 pub fn Sketch.draw(self, pen: Pen, seconds: F64) {
   for stone in @courtyard.stones {
@@ -17,6 +26,10 @@ pub fn Sketch.draw(self, pen: Pen, seconds: F64) {
   }
 
   for stone in @courtyard.stones { in_world(pen, stone.world, () => stones.draw(pen, stone)) }
+  for world in World.all {
+    in_world(pen, world, () => paths.draw_tried_path(pen, world, @path, @pixel))
+  }
+
   for prize in @courtyard.prizes { pieces.draw_prize(pen, prize, seconds) }
   if @selected is some(piece) {
     in_world(pen, piece.world, () => @draw_selection(pen, piece))

@@ -1,12 +1,18 @@
 // Which courtyard is being played.
 import ./courtyard { Courtyard }
 import ./courtyards
+import ./design { Design }
 import ./link { Clearable }
 import ./wishing
 
 // Nothing is played in the workshop. Its courtyard is the bare scene that the pieces are drawn
 // over, whose light and skyline go by the name.
-pub type Place = listed(index: Int) | wished(number: Int) | linked(Clearable) | workshop(name: Text)
+pub type Place =
+  | listed(index: Int)
+  | wished(number: Int)
+  | linked(Clearable)
+  | workshop(name: Text)
+  | trial(Design)
 
 pub fn Place.courtyard(self) -> Courtyard {
   match self {
@@ -14,6 +20,17 @@ pub fn Place.courtyard(self) -> Courtyard {
     :wished(number) => wishing.wish(number)
     :linked(courtyard) => courtyard
     :workshop(name) => Courtyard { name, lesson: "", stones: [], prizes: [] }
+    :trial(design) => Courtyard { ..design.courtyard(), lesson: trial_lesson(design) }
+  }
+}
+
+fn trial_lesson(design: Design) -> Text {
+  if not design.pieces.any(piece => piece.is_prize()) {
+    "With no prizes, this can't be cleared. Throw, and then go back and hang some along the path."
+  } else if design.pebbles > 0 {
+    "Clear it in one throw to earn a link. Tap while the ball flies to drop a pebble."
+  } else {
+    "Clear it in one throw to earn a link."
   }
 }
 

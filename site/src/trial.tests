@@ -1,0 +1,75 @@
+import test_tabs { BrowserTab, css, wait }
+import ./helpers {
+  build_arch, color_at, open_workshop, place, readings, shows_moon, shows_sun, tally, throw,
+}
+
+with test_tabs
+
+// Whether the workshop draws a path through this point, in the courtyard and in the reflection.
+fn shows_path(tab: BrowserTab, x: F64, height: F64) -> (Bool, Bool) {
+  wait(200ms)
+  (above, below) = (color_at(tab, x, height), color_at(tab, x, -height))
+  (above.r < 150 and above.g < 70, below.r > 220 and below.g > 180)
+}
+
+test "a trial has no hint, earns no link for two throws, and leaves its last path drawn" {
+  set_time_limit(120s)
+  tab = open_workshop()
+  build_arch(tab)
+  tab.click("Try it")
+  tab.press("h")
+  expect tally(tab) == ["0/2 suns", "0/1 moons", "0 throws"] and readings(tab) == ["30°", "45%"]
+  expect not tab.has_text(css(".lesson"), "ribbon") and tab.count(css("[aria-label^='Hint']")) == 0
+
+  throw(tab, 30, 45)
+  wait(5s)
+  expect tally(tab) == ["0/2 suns", "0/1 moons", "1 throw"]
+  throw(tab, 42, 68)
+  wait(3s)
+  expect tab.name_of(css(".verdict .stars")) == "2 stars"
+  expect tab.is_visible("You cleared My courtyard in 2 throws. Clear it in one throw to share it.")
+  expect tab.texts(css("dialog button")) == ["Play again", "Back to building"]
+
+  // The second throw's top is at (528, 281), and the first's is at (323, 168).
+  tab.click(css("dialog button", text: "Back to building"))
+  expect shows_path(tab, 528.0, 281.0) == (true, true)
+  expect shows_path(tab, 323.0, 168.0) == (false, false)
+  expect shows_sun(tab, 400.0, 260.0) and shows_sun(tab, 800.0, 160.0)
+  expect shows_moon(tab, 600.0, -270.0) and tab.stored(:local, "scores") is none
+}
+
+test "the path outlasts starting over and a trial with no throw, but not another courtyard" {
+  tab = open_workshop()
+  tab.click("1 pebble")
+  tab.press("t")
+  throw(tab, 42, 68)
+  wait(1500ms)
+  for key in ["r", "b", "t"] { tab.press(key) }
+  expect tally(tab)[2] == "0 throws" and readings(tab) == ["30°", "45%"]
+  tab.click("Back to building")
+  expect shows_path(tab, 528.0, 281.0) == (true, true) and tab.is_enabled("Undo")
+
+  tab.click(css(".place"))
+  tab.click("Build a courtyard")
+  expect shows_path(tab, 528.0, 281.0) == (false, false)
+}
+
+test "a trial with no prizes is never cleared" {
+  tab = open_workshop()
+  tab.double_click("Try it")
+  expect tally(tab) == ["0/0 suns", "0/0 moons", "0 throws"]
+  throw(tab, -60, 10)
+  wait(3s)
+  expect tab.count(css("dialog")) == 0 and tab.is_visible("Throw")
+}
+
+test "going on from a trial returns to the workshop, where no verdict follows" {
+  tab = open_workshop()
+  helpers.add_piece(tab, "sun", [400, 260])
+  tab.click("Try it")
+  throw(tab, 42, 68)
+  wait(800ms)
+  tab.click("Go on")
+  wait(2s)
+  expect place(tab) == "Workshop" and tab.count(css("dialog")) == 0
+}
