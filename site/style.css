@@ -215,7 +215,9 @@ main.building { grid-template: auto minmax(0, 1fr) / minmax(0, 1fr) 21rem; colum
 .notice { min-height: 2lh; margin: 0; font: 1rem / 1.25 var(--font-heading) }
 .refusal { color: #ffb4a8 }
 
-.supply, .actions { display: flex; gap: 0.3rem }
+.supply { display: flex; gap: 0.3rem }
+.actions { display: grid; grid-template-columns: repeat(3, minmax(0, 1fr)); gap: 0.3rem }
+.shown-link { grid-column: 1 / -1; width: 100% }
 .supply button, .actions button { flex: auto; gap: 0.2rem; padding-inline: 0.3rem }
 
 .selection { display: flex; gap: 0.3rem }

@@ -5,8 +5,11 @@ import ./bars { BottomBar, TopBar }
 import ./bench { Bench }
 import ./game
 import ./keys
+import ./sharing { BrowserCopier, Copier }
 import ./sheets { OpenSheet }
 import ./stage { Stage }
+
+with Copier = BrowserCopier {}
 
 view Page() {
   <main class="dark" class.building={game.is_building} on.keydown={keys.press(event)}>

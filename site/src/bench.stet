@@ -5,6 +5,7 @@ import ./dragging
 import ./rules/limits { most_pebbles }
 import ./rules/piece { Piece, grid }
 import ./rules/supply { Kind, kind_of }
+import ./sharing { CopyLink }
 import ./workshop
 
 pub view Bench() {
@@ -37,6 +38,7 @@ pub view Bench() {
         <Icon name={icons.play}/>
         "Try it"
       </button>
+      if workshop.challenge is some(challenge) { <CopyLink challenge={challenge}/> }
     </div>
   </section>
 }

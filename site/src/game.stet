@@ -6,7 +6,9 @@ import ./picture/effects { Effect }
 import ./progress
 import ./rules/aim { Aim }
 import ./rules/ball { ticks_a_second }
+import ./rules/courtyard { Tap }
 import ./rules/flight { Event }
+import ./rules/link { Challenge }
 import ./rules/place { Place }
 import ./rules/rehearsal { Rehearsal, rehearse }
 import ./rules/round { Round }
@@ -114,12 +116,16 @@ pub fn throw() {
   if not @round.throw(chosen) { return }
   aiming.set(chosen)
   @trail = []
-  if @is_trial { trial.note_throw() }
+  if @is_trial { trial.note_throw(chosen) }
   sounds.play_throw()
 }
 
 pub fn drop_pebble(x: F64) {
-  if @round.drop_pebble(x) { announce(:dropped_pebble(x)) }
+  if not @round.drop_pebble(x) { return }
+  announce(:dropped_pebble(x))
+  if @is_trial and @round.phase is :flying(flight) {
+    trial.note_pebble(Tap { tick: flight.ticks, x })
+  }
 }
 
 pub fn drop_pebble_under_ball() { drop_pebble(@round.ball().position.x) }
@@ -167,6 +173,10 @@ fn announce(event: Event) {
 fn win() {
   throws = Throws.of(@round.throws) else panic("a prize is only collected by a throw")
   if @place is :listed(_) { progress.record(@round.courtyard.name, throws) }
+  if @place is :trial(design) and throws == 1 {
+    workshop.record_win(Challenge { design, throw: trial.throw })
+  }
+
   sounds.play_win()
   show_verdict()
 }

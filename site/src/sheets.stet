@@ -12,6 +12,7 @@ import ./rules/courtyards
 import ./rules/design { Design }
 import ./rules/place { Place }
 import ./rules/scores { stars_for }
+import ./sharing { CopyLink }
 import ./workshop
 
 pub view OpenSheet() {
@@ -54,6 +55,9 @@ view Verdict() {
           }
         }
       </p>
+      if game.is_trial and @throws == 1 and workshop.challenge is some(challenge) {
+        <CopyLink challenge={challenge}/>
+      }
       <div class="row">
         <button on.click={game.start_over()}>"Play again"</button>
         <button class="primary" autofocus on.click={game.go_on()}>

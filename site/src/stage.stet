@@ -71,7 +71,8 @@ fn press(event: PointerEvent) {
   if game.is_building {
     dragging.take_hold(event, point, width / event.width)
   } else if game.can_drop_pebble {
-    game.drop_pebble(point.x)
+    // A browser can give the canvas a touch that's just outside it.
+    game.drop_pebble(point.x.clamp(0.0, width))
   } else {
     aiming.take_hold(event.id, point)
   }

@@ -8,6 +8,7 @@ import ./rules/design { Change, Design }
 import ./rules/draft { Draft }
 import ./rules/grip { pulled }
 import ./rules/limits { Flaw }
+import ./rules/link { Challenge }
 import ./rules/piece { Piece }
 import ./rules/supply { Kind }
 import ./trial
@@ -29,6 +30,7 @@ pub var refusal: Flaw? = none
 var is_renaming = false
 
 pub live design = @draft.design
+pub live challenge = @draft.challenge()
 pub live can_undo = @history.can_undo()
 
 // Whether this one of the player's courtyards is being built or tried.
@@ -44,7 +46,7 @@ pub fn reopen(draft_id: Str) {
   if draft_id != @id {
     take_up(drafts.find(draft_id) else return)
     @id = draft_id
-    trial.forget()
+    trial.forget_path()
   }
 
   show()
@@ -56,6 +58,12 @@ pub fn show() {
 }
 
 pub fn try_it() { game.go_to(:trial(@draft.design)) }
+
+// This isn't a step, so Undo never takes a win away.
+pub fn record_win(win: Challenge) {
+  @draft.win = win
+  drafts.save(@id, @draft)
+}
 
 fn take_up(take saved: Draft) {
   dragging.let_go()

@@ -1,6 +1,20 @@
 // One of the player's own courtyards, as it's saved.
 import json { Json }
 import ./design { Design }
+import ./link { Challenge }
 
-pub data Draft { started: Moment, design: Design = Design {} }
+// `win` is the latest one-throw win, with the courtyard as it was then.
+pub data Draft { started: Moment, design: Design = Design {}, win: Challenge? = none }
 pub Draft is Json
+
+// What its link would hold, if it has earned one.
+pub fn Draft.challenge(self) -> Challenge? {
+  won = try @win
+  (now, then) = (@design.pieces, won.design.pieces)
+
+  // A piece that's removed and put back is as it was, though it's now last.
+  are_same =
+    (now + then).all(piece => now.count(it => it == piece) == then.count(it => it == piece))
+  if not are_same or @design.pebbles != won.design.pebbles { return none }
+  Challenge { design: Design { ..won.design, name: @design.name }, throw: won.throw }
+}
