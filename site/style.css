@@ -118,6 +118,7 @@ dialog::backdrop { background: #0c122488 }
 .verdict .earned:nth-child(2) { animation-delay: 0.15s }
 .verdict .earned:nth-child(3) { animation-delay: 0.3s }
 .verdict .stack { align-items: center }
+.verdict .stack > button { align-self: center }
 
 @keyframes appear { from { scale: 0; rotate: -90deg } }
 
@@ -205,6 +206,7 @@ main.building { grid-template: auto minmax(0, 1fr) / minmax(0, 1fr) 21rem; colum
 
 .bench {
   display: grid;
+  grid-template-columns: minmax(0, 1fr);
   gap: 0.75rem;
   align-content: safe center;
   padding: 0.25rem;
@@ -213,18 +215,20 @@ main.building { grid-template: auto minmax(0, 1fr) / minmax(0, 1fr) 21rem; colum
 
 /* It keeps its height, so that a message never moves a button from under a press. */
 .notice { min-height: 2lh; margin: 0; font: 1rem / 1.25 var(--font-heading) }
-.refusal { color: #ffb4a8 }
+
+/* A refusal stays in sight where the bench has to scroll. */
+.refusal { position: sticky; top: -0.25rem; z-index: 1; color: #ffb4a8; background: var(--night) }
 
 .supply { display: flex; gap: 0.3rem }
 .actions { display: grid; grid-template-columns: repeat(3, minmax(0, 1fr)); gap: 0.3rem }
 .shown-link { grid-column: 1 / -1; width: 100% }
-.supply button, .actions button { flex: auto; gap: 0.2rem; padding-inline: 0.3rem }
+.supply button, .actions button { flex: auto; gap: 0.15rem; padding-inline: 0.2rem; font-size: 0.875rem }
 
 .selection { display: flex; gap: 0.3rem }
 .selection select { flex: 1; min-width: 0; margin: 0 }
 
 /* There's always room for a ramp's four numbers, so that selecting a piece moves nothing. */
-.numbers { display: grid; grid-template: repeat(2, 3.9rem) / repeat(2, minmax(0, 1fr)); column-gap: 0.75rem }
+.numbers { display: grid; grid-template: repeat(2, 4.1rem) / repeat(2, minmax(0, 1fr)); column-gap: 0.75rem }
 .measure { display: grid; grid-template-columns: auto minmax(0, 1fr) auto; gap: 0.1rem 0.2rem; align-content: start }
 .measure span { grid-column: 1 / -1; font-size: 0.85rem; line-height: 1.2 }
 .measure input { padding-inline: 0; text-align: center; appearance: textfield }

@@ -97,19 +97,19 @@ view Chooser() {
           </button>
         }
       </div>
+      <div class="row wish">
+        <span class="muted">"Or let the well make up a new one."</span>
+        <button on.click={game.make_a_wish()}><Icon name={icons.sparkles}/>"Make a wish"</button>
+        <button on.click={workshop.build_new()}>
+          <Icon name={icons.hammer}/>"Build a courtyard"
+        </button>
+      </div>
       if not drafts.all.is_empty() {
         <h3>"Your courtyards"</h3>
         <ul class="courtyards own" tabindex="-1">
           for (id, draft) in drafts.all key id { <OwnCourtyard id={id} design={draft.design}/> }
         </ul>
       }
-      <div class="row wish">
-        <button on.click={workshop.build_new()}>
-          <Icon name={icons.hammer}/>"Build a courtyard"
-        </button>
-        <span class="muted">"Or let the well make up a new one."</span>
-        <button on.click={game.make_a_wish()}><Icon name={icons.sparkles}/>"Make a wish"</button>
-      </div>
     </div>
   </GameDialog>
 }

@@ -55,5 +55,9 @@ fn draw_sun(pen: Pen, seconds: F64) {
 fn draw_moon(pen: Pen, seconds: F64) {
   glow(pen, Vector {}, 44.0, "#a9ccff", 0.55 + 0.15 * (seconds * 2.0).sin())
   pen.rotate(0.25 * seconds.sin() - 0.4)
-  fill_path(pen, "M10 16A19 19 0 1 1 10-16A16.2 16.2 0 1 0 10 16Z", moon_color)
+
+  // The dark edge lets it show in front of a pale stone.
+  crescent = "M10 16A19 19 0 1 1 10-16A16.2 16.2 0 1 0 10 16Z"
+  stroke_path(pen, crescent, 4.0, "#1b3a5c")
+  fill_path(pen, crescent, moon_color)
 }
