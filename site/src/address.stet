@@ -1,7 +1,9 @@
 // The page's address, which may hold a link to a built courtyard.
 import router
 import widgets/toasts
+import ./drafts
 import ./game
+import ./progress
 import ./rules/link
 
 task follow_address {
@@ -20,6 +22,10 @@ task follow_address {
 
 // Returns false for a link that's refused.
 fn open(fragment: Str) -> Bool {
+  claim never uses drafts.save
+  claim never uses drafts.delete
+  claim never uses progress.record
+
   if link.courtyard_in(fragment) is some(courtyard) {
     game.enter(:linked(courtyard))
     return true

@@ -1,6 +1,7 @@
 // The state of play, and all that the player can do to it.
 import ./address
 import ./aiming
+import ./drafts
 import ./dragging
 import ./picture/effects { Effect }
 import ./progress
@@ -53,6 +54,7 @@ pub fn go_to(place: Place) {
 pub fn enter(place: Place) {
   claim @round.throws == 0 and not @round.is_hinted and @hint is none
   claim aiming.aim == Aim { angle: 30, power: 45 }
+  claim if place is :linked(courtyard) { identical(@round.courtyard, courtyard) }
 
   @place = place
   begin(Round(place.courtyard()))
@@ -103,6 +105,13 @@ pub fn close_sheet() { @sheet = none }
 pub fn ask_for_hint() {
   // Unless the hint is counted, nothing is shown and the aim stays as it was.
   claim @round.is_hinted or (identical(@hint, old @hint) and aiming.aim == old aiming.aim)
+
+  // The hint is the courtyard's own throw, and a trial has none.
+  spec solution = (old @round).courtyard.solution
+  claim if old @place is :trial(_) { identical(@round, old @round) }
+  claim if old @place is not :trial(_) and not (old @round).is_won() {
+    aiming.aim == solution.aim and identical(@hint, some(rehearse(@round.courtyard, solution)))
+  }
 
   if @round.is_won() or @is_trial { return }
   @round.take_hint()
@@ -156,6 +165,8 @@ task keep_time {
 }
 
 fn tick() {
+  claim never uses drafts.save except [workshop.record_win]
+
   was_won = @round.is_won()
   for event in @round.tick() { announce(event) }
   if @round.is_won() and not was_won { win() }
@@ -172,9 +183,10 @@ fn announce(event: Event) {
 
 fn win() {
   throws = Throws.of(@round.throws) else panic("a prize is only collected by a throw")
-  if @place is :listed(_) { progress.record(@round.courtyard.name, throws) }
-  if @place is :trial(design) and throws == 1 {
-    workshop.record_win(Challenge { design, throw: trial.throw })
+  match @place {
+    :listed(_) => progress.record(@round.courtyard.name, throws)
+    :trial(design) if throws == 1 => workshop.record_win(Challenge { design, throw: trial.throw })
+    else => {}
   }
 
   sounds.play_win()

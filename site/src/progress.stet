@@ -1,5 +1,6 @@
 // What's kept from one visit to the next.
 import storage
+import ./game
 import ./rules/courtyards
 import ./rules/scores { Scores, Throws }
 
@@ -11,4 +12,9 @@ pub live total_stars = courtyards.all.sum(courtyard => @scores.stars(courtyard.n
 pub live first_uncleared =
   courtyards.all.find_where(courtyard => @scores.stars(courtyard.name) == 0)
 
-pub fn record(name: Text, throws: Throws) { @saved.change(it => it.record(name, throws)) }
+pub fn record(name: Text, throws: Throws) {
+  // A courtyard that's built or opened from a link may have the name of one of the twelve.
+  proved require game.place is :listed(_)
+
+  @saved.change(it => it.record(name, throws))
+}

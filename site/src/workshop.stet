@@ -61,6 +61,8 @@ pub fn try_it() { game.go_to(:trial(@draft.design)) }
 
 // This isn't a step, so Undo never takes a win away.
 pub fn record_win(win: Challenge) {
+  proved require game.place is :trial(_) and game.round.throws == 1
+
   @draft.win = win
   drafts.save(@id, @draft)
 }

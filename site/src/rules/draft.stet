@@ -9,6 +9,20 @@ pub Draft is Json
 
 // What its link would hold, if it has earned one.
 pub fn Draft.challenge(self) -> Challenge? {
+  claim (result is not none)
+    == (@win is some(win)
+      and win.design.pebbles == @design.pebbles
+      and is_permutation(@design.pieces, win.design.pieces))
+
+  // It's the very courtyard that was won, under the name that it has now.
+  claim if result is some(offered) {
+    @win is some(win)
+      and identical(offered.throw, win.throw)
+      and identical(offered.design.pieces, win.design.pieces)
+      and offered.design.pebbles == win.design.pebbles
+      and offered.design.name == @design.name
+  }
+
   won = try @win
   (now, then) = (@design.pieces, won.design.pieces)
 

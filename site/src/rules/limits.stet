@@ -28,14 +28,57 @@ pub table Flaw    | why: Str {
   long_name       | "A name can have at most 30 characters."
 }
 
+// The limits as they were asked for, with none of the code's constants.
+pub spec fn keeps_limits(name: Str, pieces: [Piece], pebbles: Int) -> Bool {
+  name.char_count() <= 30
+    and 0 <= pebbles <= 2
+    and pieces.count(piece => not piece.is_prize()) <= 12
+    and pieces.count(piece => piece.is_prize()) <= 8
+    and every piece in pieces { fits(piece.form) }
+    and every i, piece in pieces {
+      every earlier in pieces[..i] { are_apart(earlier, piece) }
+    }
+}
+
+spec fn fits(form: Form) -> Bool {
+  every number in form.numbers() { number % 10 == 0 } and match form {
+    :pillar(x, bottom, top) =>
+      260 <= x - 20 and x + 20 <= 1200 and 0 <= bottom and top <= 380 and top - bottom >= 40
+    :ramp(left_x, left_height, right_x, right_height) => 260 <= left_x
+      and right_x - left_x >= 60
+      and every corner in ramp_corners(spot(left_x, left_height), spot(right_x, right_height)) {
+        260.0 <= corner.x <= 1200.0 and 0.0 <= corner.y <= 380.0
+      }
+    :gong(x, height, radius) => 30 <= radius <= 80
+      and 260 <= x - radius
+      and x + radius <= 1200
+      and 0 <= height - radius
+      and height + radius <= 380
+    :prize(x, height) => 280 <= x <= 1170 and 30 <= height <= 350
+  }
+}
+
+spec fn are_apart(first: Piece, second: Piece) -> Bool {
+  (:prize(x, height), :prize(other_x, other_height)) = (first.form, second.form) else return true
+  first.world != second.world
+    or (x - other_x) * (x - other_x) + (height - other_height) * (height - other_height) >= 50 * 50
+}
+
 // The first limit that a courtyard with these parts would break.
 pub fn flaw_in(name: Str, pieces: [Piece], pebbles: Int) -> Flaw? {
+  claim (result is none) == keeps_limits(name, pieces, pebbles)
+  claim never panics
+
   if name.char_count() > longest_name { return :long_name }
   if not (0 <= pebbles <= most_pebbles) { return :pebble_count }
   if pieces.count(piece => not piece.is_prize()) > most_stones { return :too_many_stones }
   if pieces.count(piece => piece.is_prize()) > most_prizes { return :too_many_prizes }
   for piece in pieces {
     if flaw_in_form(piece.form) is some(flaw) { return flaw }
+  }
+
+  prove every piece in pieces {
+    if piece.form is :prize(x, height) { 280 <= x <= 1170 and 30 <= height <= 350 }
   }
 
   for i, piece in pieces {
@@ -46,6 +89,8 @@ pub fn flaw_in(name: Str, pieces: [Piece], pebbles: Int) -> Flaw? {
 }
 
 fn flaw_in_form(form: Form) -> Flaw? {
+  claim (result is none) == fits(form)
+
   if form.numbers().any(number => number % grid != 0) { return :off_the_grid }
   match form {
     :pillar(x, bottom, top) => {

@@ -3,6 +3,7 @@ import ./courtyard { Courtyard }
 import ./courtyards
 import ./design { Design }
 import ./link { Clearable }
+import ./rehearsal { rehearse }
 import ./wishing
 
 // Nothing is played in the workshop. Its courtyard is the bare scene that the pieces are drawn
@@ -15,6 +16,8 @@ pub type Place =
   | trial(Design)
 
 pub fn Place.courtyard(self) -> Courtyard {
+  claim if self is :linked(_) { rehearse(result, result.solution).is_won }
+
   match self {
     :listed(index) => courtyards.all[index]
     :wished(number) => wishing.wish(number)
