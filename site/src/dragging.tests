@@ -87,3 +87,14 @@ test "removing a piece in the middle of its drag ends the drag" {
   tab.type("Selected piece", "1. Sun")
   expect numbers(tab) == ["700", "220"]
 }
+
+test "a click on a piece keeps a number that was typed, and takes the keys back from its field" {
+  tab = open_workshop()
+  for button in ["Add a moon", "Add a sun"] { tab.click(button) }
+  tab.type("Across", "500")
+  tap_at(tab, 700.0, -220.0)
+  tab.press("left")
+  expect numbers(tab) == ["690", "220"]
+  tab.press("n")
+  expect numbers(tab) == ["500", "220"]
+}

@@ -4,6 +4,8 @@ import ./aim { Aim }
 import ./ball { Ball, radius }
 import ./courtyard { Courtyard, Solution, ledge }
 import ./courtyards
+import ./design { Design }
+import ./piece { Form, Piece }
 import ./rehearsal { Rehearsal, rehearse }
 import ./stone { Stone, deflect, gong, pillar, ramp }
 import ./vector { Vector, at }
@@ -125,5 +127,43 @@ test "a ball that touches one stone at a time goes exactly as it always did" (
     if touched < 2 { expect after_meeting(ball, stones) == expected }
     ball = copy expected
     _ = ball.keep_in_bounds()
+  }
+}
+
+// Twelve stones that keep to the limits, crowded together so that many of them join.
+fn heap(edit dice: random.Rng) -> List<Stone> {
+  var design = Design {}
+  while design.pieces.size < 12 {
+    (x, height) = (100 * dice.between(3, 9), 40 * dice.between(0, 6))
+    form: Form = match dice.below(5) {
+      0 | 1 => :pillar(x + 20, height, height + 40 * dice.between(1, 3))
+      2 => :gong(x, height, 40)
+      else => :ramp(x, height, x + 100 * dice.between(1, 3), height + 40 * dice.between(-1, 1))
+    }
+
+    piece = Piece { world: World.all[dice.below(2)], form }
+    design = design.changed(:add(piece)) catch _ { continue }
+  }
+
+  design.courtyard().stones
+}
+
+test "in a heap of stones, a throw goes the same way whichever was placed first" (seed: u32) {
+  set_time_limit(120s)
+  var dice = random.new(seed)
+  stones = heap(edit dice)
+  aim = Aim {}.nudged(dice.between(-40, 40), dice.between(0, 55))
+  flown = fly(stones, aim)
+  expect fly(stones.reversed(), aim).path == flown.path
+
+  // It never bounces off a point that's buried in a real stone, and never gets far into one.
+  for stone in stones.filter(it => it.world == :courtyard) {
+    for event in flown.events {
+      if event is :hit(hit) {
+        expect (stone.shape.contact(hit.point, 0.0)?.depth else 0.0) < 1e-6
+      }
+    }
+
+    expect flown.path.all(center => stone.shape.contact(center, radius / 2.0) is none)
   }
 }
