@@ -154,7 +154,9 @@ pub fn deflect(edit ball: Ball, stones: [Stone], water: Water) -> List<Hit> {
   claim every hit in result { is_in_plain_sight(hit, water) }
   claim every turn in 0..turns_a_tick {
     if acts_in_turn(old ball, stones, water.blurs(), turn) is some(touch) {
-      any hit in result { identical(hit.stone, touch.stone) }
+      any hit in result {
+        identical(hit.stone, touch.stone) and identical(hit.point, touch.contact.point)
+      }
     }
   }
 
@@ -171,6 +173,7 @@ pub fn deflect(edit ball: Ball, stones: [Stone], water: Water) -> List<Hit> {
     invariant every earlier in 0..turn {
       acts_in_turn(old ball, stones, water.blurs(), earlier) is some(touch)
         and identical(hits[earlier].stone, touch.stone)
+        and identical(hits[earlier].point, touch.contact.point)
     }
 
     invariant turn == 0 or any stone in stones { acts_on(stone, old ball, water.blurs()) }
