@@ -1,11 +1,13 @@
 // The aim, and the drag that's setting it.
+import ./aims
+import ./game
 import ./rules/aim { Aim }
 import ./rules/vector { Vector }
 
 // A drag's aim is none while the pointer is on the ball.
 data Drag { pointer: Int, aim: Aim? }
 
-var settled = Aim {}
+var settled = aims.opening(game.place)
 var drag: Drag? = none
 
 // A drag shows its own aim, which is kept only if it ends in a throw.

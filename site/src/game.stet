@@ -1,6 +1,7 @@
 // The state of play, and all that the player can do to it.
 import ./address
 import ./aiming
+import ./aims
 import ./drafts
 import ./dragging
 import ./picture/effects { Effect }
@@ -53,12 +54,13 @@ pub fn go_to(place: Place) {
 
 pub fn enter(place: Place) {
   claim @round.throws == 0 and not @round.is_hinted and @hint is none
-  claim aiming.aim == Aim { angle: 30, power: 45 }
+  claim aiming.aim == aims.opening(place)
+  claim if place is :wished(_) | :linked(_) { aiming.aim == Aim { angle: 30, power: 45 } }
   claim if place is :linked(courtyard) { identical(@round.courtyard, courtyard) }
 
   @place = place
   begin(Round(place.courtyard()))
-  aiming.set(Aim {})
+  aiming.set(aims.opening(place))
 }
 
 // The aim is kept, since it's often nearly right, unless it may have come from a hint that's no
@@ -124,6 +126,7 @@ pub fn throw() {
   aiming.let_go()
   if not @round.throw(chosen) { return }
   aiming.set(chosen)
+  if not @round.is_aim_of_hint(chosen) { aims.remember(chosen) }
   @trail = []
   if @is_trial { trial.note_throw(chosen) }
   sounds.play_throw()

@@ -45,7 +45,7 @@ test "the path outlasts starting over and a trial with no throw, but not another
   throw(tab, 42, 68)
   wait(1500ms)
   for key in ["r", "b", "t"] { tab.press(key) }
-  expect tally(tab)[2] == "0 throws" and readings(tab) == ["30°", "45%"]
+  expect tally(tab)[2] == "0 throws" and readings(tab) == ["42°", "68%"]
   tab.click("Back to building")
   expect shows_path(tab, 528.0, 281.0) == (true, true) and tab.is_enabled("Undo")
 

@@ -2,6 +2,7 @@
 import ./courtyard { Courtyard }
 import ./courtyards
 import ./design { Design }
+import ./last_aims { Home }
 import ./link { Clearable }
 import ./rehearsal { rehearse }
 import ./wishing
@@ -34,6 +35,17 @@ fn trial_lesson(design: Design) -> Text {
     "Clear it in one throw to earn a link. Tap while the ball flies to drop a pebble."
   } else {
     "Clear it in one throw to earn a link."
+  }
+}
+
+// Where its aim is remembered, if it is. A trial is of the player's courtyard that has this id.
+pub fn Place.home(self, draft_id: Str) -> Home? {
+  claim (result is not none) == (self is :listed(_) | :trial(_))
+
+  match self {
+    :listed(index) => :listed(courtyards.all[index].name)
+    :trial(_) => :own(draft_id)
+    :wished(_) | :linked(_) | :workshop(_) => none
   }
 }
 

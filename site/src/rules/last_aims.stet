@@ -1,0 +1,27 @@
+// The aim of the last throw that the player aimed in each courtyard.
+import json { Json }
+import ./aim { Aim }
+
+// A courtyard that remembers an aim. One of the twelve goes by its name, as its score does. One of
+// the player's own goes by its id, since its name can change, and can be another's.
+pub type Home = listed(name: Text) | own(id: Text)
+
+pub data LastAims { listed: Map<Text, Aim> = Map(), own: Map<Text, Aim> = Map() }
+pub LastAims is Json
+
+pub fn LastAims.find(self, home: Home) -> Aim? {
+  match home {
+    :listed(name) => @listed.get(name)
+    :own(id) => @own.get(id)
+  }
+}
+
+pub fn LastAims.record(edit self, home: Home, aim: Aim) {
+  claim @find(home) == aim
+  claim every other: Home { other == home or @find(other) == (old self).find(other) }
+
+  match home {
+    :listed(name) => @listed[name] = aim
+    :own(id) => @own[id] = aim
+  }
+}
