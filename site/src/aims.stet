@@ -21,3 +21,5 @@ pub fn remember(aim: Aim) {
   home = game.place.home(workshop.id) else return
   @saved.change(it => it.record(home, aim))
 }
+
+pub fn forget(draft_id: Text) { @saved.change(it => it.forget(draft_id)) }

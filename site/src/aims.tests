@@ -1,4 +1,5 @@
 // The aim that a courtyard opens with.
+import json
 import test_tabs { BrowserTab, css, wait }
 import ./helpers {
   build_arch, choose, drag, open_game, open_workshop, place, point_at, readings, tally, throw,
@@ -186,4 +187,46 @@ test "aims that can't be read are treated as none, and leave the scores alone" {
   throw(tab, 85, 100)
   tab.reload()
   expect place(tab) == "2. Empty Air" and aim_shown(tab) == "85° 100%"
+}
+
+test "deleting a courtyard forgets its aim, and no other's" {
+  tab = open_workshop()
+  tab.type("Name", "Kept")
+  tab.click("Try it")
+  throw(tab, 20, 30)
+  build_another(tab)
+  tab.click("Try it")
+  throw(tab, 70, 90)
+  tab.click(css(".place"))
+  tab.click("Delete My courtyard")
+  tab.click("Delete")
+  left = json.decode<LastAims>(tab.stored(:local, "aims") else panic("an aim should be saved"))
+  expect left.own.values() == [Aim { angle: 20, power: 30 }]
+  tab.click(css(".own .plain"))
+  expect aim_on_trying(tab) == "20° 30%"
+}
+
+test "two tabs keep each other's aims, and a throw in one leaves the other's aim and Undo alone" {
+  set_time_limit(120s)
+  first = open_workshop()
+  first.click("Add a gong")
+  second = open_game()
+  choose(second, "My courtyard")
+  second.click("Try it")
+  throw(second, 20, 30)
+  wait(200ms)
+  expect first.is_enabled("Undo") and aim_on_trying(first) == "20° 30%"
+
+  throw(first, 70, 90)
+  wait(200ms)
+  expect aim_shown(second) == "20° 30%"
+  choose(first, "2. Empty Air")
+  choose(second, "3. Two Gates")
+  throw(first, 55, 60)
+  throw(second, 25, 60)
+  wait(200ms)
+  expect aim_on_choosing(first, "3. Two Gates") == "25° 60%"
+  expect aim_on_choosing(second, "2. Empty Air") == "55° 60%"
+  choose(second, "My courtyard")
+  expect aim_on_trying(second) == "70° 90%"
 }

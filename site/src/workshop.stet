@@ -1,6 +1,7 @@
 // The courtyard that's being built, and all that the player can do to it.
 import page
 import extra/undo
+import ./aims
 import ./drafts
 import ./dragging
 import ./game
@@ -83,6 +84,7 @@ pub fn follow_other_tab() {
 // The list stays open, whatever was behind it.
 pub fn delete(draft_id: Str) {
   drafts.delete(draft_id)
+  aims.forget(draft_id)
   if is_showing(draft_id) {
     game.go_to(game.usual_place())
     game.open(:courtyards)

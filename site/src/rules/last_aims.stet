@@ -25,3 +25,11 @@ pub fn LastAims.record(edit self, home: Home, aim: Aim) {
     :own(id) => @own[id] = aim
   }
 }
+
+// For one of the player's own courtyards that's been deleted.
+pub fn LastAims.forget(edit self, id: Text) {
+  claim @find(:own(id)) is none
+  claim every other: Home { other == :own(id) or @find(other) == (old self).find(other) }
+
+  _ = @own.swap_remove(id)
+}
