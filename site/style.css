@@ -98,6 +98,9 @@ button:not(.primary, .ghost, .plain, .danger) { background: #2a3358 }
 button:not(.primary, .ghost, .plain, .danger):hover { background: #36416e }
 .main-button { min-width: 7.5rem; min-height: 2.75rem }
 
+/* The notice at the foot of the page is pale, with dark words, so its buttons can't be dark. */
+#notices button { background: none }
+
 .place { flex: 0 1 auto; min-width: 0; font: 1.1rem var(--font-heading) }
 .place span { overflow: hidden; text-overflow: ellipsis }
 .tools { display: flex; align-items: center; font-size: 1.1rem }

@@ -171,3 +171,22 @@ test "the arch can be built, cleared and its link copied by touch alone, on a ph
   expect tab.is_visible("Copy link")
   expect_nothing_runs_off(tab)
 }
+
+// A test can read only the canvas's colors, so the button's are left to these pictures.
+test "a change that can't be saved brings up a notice to dismiss, and play goes on" {
+  tab = open_workshop()
+  tab.click("Add a pillar")
+  tab.type("Across", "")
+  tab.press("enter")
+  expect not tab.is_visible("Dismiss")
+
+  tab.click("Try it")
+  tab.set_storage_full(true)
+  helpers.throw(tab, 20, 30)
+  expect tab.has_text(css("#notices"), "couldn't be saved") and helpers.tally(tab)[2] == "1 throw"
+  tab.screenshot("notice")
+  tab.press("c")
+  tab.screenshot("notice-over-a-dialog")
+  tab.click("Dismiss")
+  expect not tab.is_visible("Dismiss")
+}
