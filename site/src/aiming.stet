@@ -1,13 +1,11 @@
 // The aim, and the drag that's setting it.
-import ./aims
-import ./game
 import ./rules/aim { Aim }
 import ./rules/vector { Vector }
 
 // A drag's aim is none while the pointer is on the ball.
 data Drag { pointer: Int, aim: Aim? }
 
-var settled = aims.opening(game.place)
+var settled = Aim {}
 var drag: Drag? = none
 
 // A drag shows its own aim, which is kept only if it ends in a throw.

@@ -46,6 +46,9 @@ pub live can_drop_pebble = @round.is_flying() and @round.pebbles > 0
 // Where the game opens, unless a link says otherwise.
 pub fn usual_place() -> Place { :listed(progress.first_uncleared else 0) }
 
+// The first courtyard is there from the start, and isn't entered.
+task take_first_aim { aiming.set(aims.opening(@place)) }
+
 // Goes where the player has chosen, after which a reload no longer opens a link.
 pub fn go_to(place: Place) {
   address.forget_link()
