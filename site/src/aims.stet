@@ -3,19 +3,18 @@
 import storage
 import ./game
 import ./rules/aim { Aim }
-import ./rules/last_aims { Home, LastAims }
-import ./rules/place { Place }
+import ./rules/last_aims { LastAims }
 import ./workshop
 
 live saved = storage.slot("aims", LastAims {})
 
-pub fn opening(place: Place) -> Aim {
-  home = place.home(workshop.id) else return Aim {}
-  @saved.value.find(home) else Aim {}
-}
+pub live last = @saved.value
 
 pub fn remember(aim: Aim) {
-  // The next round wouldn't count the hint that this came from.
+  // It's the aim of a ball that has just been thrown.
+  proved require game.round.is_flying() and identical(game.round.ball(), aim.launch())
+
+  // It isn't a hint's, which the next round wouldn't count.
   proved require not (game.round.is_hinted and aim == game.round.courtyard.solution.aim)
 
   home = game.place.home(workshop.id) else return

@@ -1,6 +1,7 @@
 import widgets/dialog { ConfirmDialog }
 import widgets/toasts { ToastList }
 import widgets/tooltips { Tooltips }
+import ./aims
 import ./bars { BottomBar, TopBar }
 import ./bench { Bench }
 import ./game
@@ -10,6 +11,9 @@ import ./sheets { OpenSheet }
 import ./stage { Stage }
 
 with Copier = BrowserCopier {}
+
+// Nothing but a throw has an aim remembered.
+claim never uses aims.remember except [game.throw]
 
 view Page() {
   <main class="dark" class.building={game.is_building} on.keydown={keys.press(event)}>

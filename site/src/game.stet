@@ -47,7 +47,7 @@ pub live can_drop_pebble = @round.is_flying() and @round.pebbles > 0
 pub fn usual_place() -> Place { :listed(progress.first_uncleared else 0) }
 
 // The first courtyard is there from the start, and isn't entered.
-task take_first_aim { aiming.set(aims.opening(@place)) }
+task take_first_aim { aiming.set(@place.opening_aim(workshop.id, aims.last)) }
 
 // Goes where the player has chosen, after which a reload no longer opens a link.
 pub fn go_to(place: Place) {
@@ -57,13 +57,14 @@ pub fn go_to(place: Place) {
 
 pub fn enter(place: Place) {
   claim @round.throws == 0 and not @round.is_hinted and @hint is none
-  claim aiming.aim == aims.opening(place)
+  claim aiming.aim == place.opening_aim(old workshop.id, old aims.last)
   claim if place is :wished(_) | :linked(_) { aiming.aim == Aim { angle: 30, power: 45 } }
   claim if place is :linked(courtyard) { identical(@round.courtyard, courtyard) }
 
+  opening = place.opening_aim(workshop.id, aims.last)
   @place = place
   begin(Round(place.courtyard()))
-  aiming.set(aims.opening(place))
+  aiming.set(opening)
 }
 
 // The aim is kept, since it's often nearly right, unless it may have come from a hint that's no
@@ -125,6 +126,9 @@ pub fn ask_for_hint() {
 }
 
 pub fn throw() {
+  // Remembering an aim is no change to a courtyard of the player's own.
+  claim never uses drafts.save
+
   chosen = aiming.aim
   aiming.let_go()
   if not @round.throw(chosen) { return }

@@ -1,8 +1,9 @@
 // Which courtyard is being played.
+import ./aim { Aim }
 import ./courtyard { Courtyard }
 import ./courtyards
 import ./design { Design }
-import ./last_aims { Home }
+import ./last_aims { Home, LastAims }
 import ./link { Clearable }
 import ./rehearsal { rehearse }
 import ./wishing
@@ -46,6 +47,23 @@ pub fn Place.home(self, draft_id: Str) -> Home? {
     :listed(index) => :listed(courtyards.all[index].name)
     :trial(_) => :own(draft_id)
     :wished(_) | :linked(_) | :workshop(_) => none
+  }
+}
+
+pub fn Place.opening_aim(self, draft_id: Str, aims: LastAims) -> Aim {
+  spec remembered = if @home(draft_id) is some(home) { aims.find(home) } else { none }
+  claim result == (remembered else Aim { angle: 30, power: 45 })
+
+  aims.find(@home(draft_id) else return Aim {}) else Aim {}
+}
+
+// Whatever their names, no two courtyards have their aims in the same place.
+pub proof fn no_home_is_shared(first: Place, first_id: Text, second: Place, second_id: Text) {
+  require first.home(first_id) is some(home) and second.home(second_id) == home
+
+  claim match first {
+    :listed(index) => second is :listed(other) and other == index
+    else => first is :trial(_) and second is :trial(_) and first_id == second_id
   }
 }
 
