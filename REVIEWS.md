@@ -47,3 +47,58 @@ In a scratch copy I made four slips at once, and `stet prove` still passed: a sk
 nothing, a splash is gone after ten ticks, a trial's first throw earns a link even if it misses, and
 every aim is saved as the first courtyard's. The program has none of these faults. README.md named
 only the last as unproved.
+
+## 2027-01-09, second review, at 4751ce3
+
+I looked where the first review didn't, with the released page in Chromium. I tried a reset of the
+browser's graphics, blocked storage, plain HTTP, and closing the tab or the browser just after a change.
+I tried scores, a courtyard and a link from the build at 3d0bd97, with a tab of that build still open.
+I tried held and doubled keys, where the focus goes, very small windows, a link with twenty pieces, and
+a list of 301 courtyards. Through the rules, I tried 50,000 throws with pebbles among random built
+stones, and walls with narrow gaps. I found one new bug, and a worse case of the first review's.
+Neither loses saved work. I didn't try another browser, or listen to the sounds.
+
+### Bugs
+
+**1. After the browser resets its graphics, every stone is invisible, and still turns the ball.**
+
+- Input: in a Chromium whose canvas is drawn by the GPU, choose "3. Two Gates". Reset the graphics,
+  and throw at 10° and 80%. A driver's reset does this to a player. I forced one by the DevTools
+  command `Browser.crashGpuProcess`, with the flags `--use-gl=angle --use-angle=swiftshader
+  --ignore-gpu-blocklist --enable-gpu-rasterization --enable-unsafe-swiftshader`.
+- Right: the picture comes back, since the browser gives the canvas back by itself and play goes on.
+  SPEC.md has reflected obstacles act "only where the water is shown as calm", and README.md has the
+  canvas show each stone where it is.
+- What it did: the scenery, the ledge and all five pillars vanished, with no message. The ball bounced
+  off a pillar that couldn't be seen. Nothing was rubbed out between frames, so a dozen balls stayed on
+  the screen, and the splash's blur stayed for good, over water that was calm again. Start over didn't
+  mend it, and nor did choosing Two Gates again. Another courtyard did. In "2. Empty Air" the reflected
+  pillar vanished in the same way, and a reload brought it back.
+
+**2. The ball goes right through a gap that's 10 wide, and wins a prize that's walled off.** This is
+the first review's wedge, but here the ball comes out beyond the stones, which changes the result.
+
+- Input: build a real ramp from (400, 350) to (1000, 370), a real pillar at 980 from 0 to 360, and a sun
+  at (1170, 250). Try it at 55° and 94%.
+- Right: the throw misses. The only way to the sun is between the ramp's end and the roof, which is 10
+  wide, and the ball is 26. README.md says that a real stone is always solid.
+- What it did: the ball went through, 16 units deep in the ramp, and took the sun. The page gave "The
+  lion is astonished" and "Copy link".
+- Through the rules, a gap of 20 is easier still. With a ramp from (400, 340) to (900, 360) and a pillar
+  at 880 from 0 to 350, 80 of 3,016 aims got through, such as 54° and 90%. None got past a wall that
+  met the roof.
+
+### For the owner to decide
+
+1. **A doubled key spends a throw, though a doubled click doesn't.** Clear "1. The Other Ball", and
+   press Space twice on "Next courtyard", about an eighth of a second apart. Empty Air opens with a ball
+   already thrown, so that round starts a throw down. So does Enter, if the winning throw was made by
+   Enter on Throw. Enter twice on Throw calls the ball straight back. README.md promises this guard
+   only for clicks and taps.
+2. **While "Selected piece" has the focus, the workshop's keys don't act on that piece.** Add a pillar
+   and a gong, and pick the pillar from that list. F and Delete do nothing, and Right selects the gong.
+   That's usual for a list, but README.md says that the arrows move the selected piece, and the list is
+   how a pointer reaches one that's hidden.
+3. **In a small, wide window the workshop's picture shrinks to nothing.** It's 200 pixels wide in a
+   window of 568 by 320, 132 in one of 500 by 480, and 0 in one of 320 by 256, which is a 1280 by 1024
+   screen zoomed to 400%.
