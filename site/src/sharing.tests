@@ -1,8 +1,10 @@
+import json
 import test_tabs { BrowserTab, css, wait }
 import ./helpers {
   add_piece, build_arch, choose, drag, numbers, open_game, open_workshop, own_courtyards, place,
   readings, shows_moon, shows_sun, tally, tap_at, throw, total_stars,
 }
+import ./rules/draft { Draft }
 import ./rules/link { courtyard_in }
 import ./rules/samples
 
@@ -145,6 +147,29 @@ test "a link holds when and where the pebble was dropped, and a flipped pillar l
   expect not tab.is_visible("Copy link")
   throw_and_tap(tab)
   expect tally(tab)[..3] == ["1/2 suns", "0/1 moons", "1 throw"]
+}
+
+test "a saved win that squeezed through a slit keeps its pieces, and has no link until it's won" {
+  set_time_limit(120s)
+  tab = open_game()
+  saved = Draft { started: Clock.now(), design: samples.slit.design, win: samples.slit }
+  tab.store_file("courtyards/slit", json.encode(saved))
+  tab.reload()
+  choose(tab, "My courtyard")
+  expect tab.texts(css("option"))[1..] == ["1. Real ramp", "2. Real pillar", "3. Sun"]
+  expect not tab.is_visible("Copy link")
+
+  tab.click("Try it")
+  throw(tab, 55, 94)
+  wait(4s)
+  expect tally(tab) == ["0/1 suns", "0/0 moons", "1 throw"]
+  tab.click("Back to building")
+  expect not tab.is_visible("Copy link")
+
+  tab.type("Selected piece", "3. Sun")
+  helpers.set_number(tab, "Across", 400)
+  win_in_one(tab)
+  expect courtyard_in(copy_link(tab)[2..]) is not none
 }
 
 data StubbornCopier {}

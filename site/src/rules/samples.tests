@@ -29,6 +29,14 @@ pub const wall = Challenge {
   throw: Throw { aim: Aim { angle: 40, power: 76 }, taps: [Tap { tick: 100, x: 700.0 }] },
 }
 
+// The only way to the sun is a slit under the roof, which is 10 wide, so this throw misses.
+pub const slit = Challenge {
+  design: Design {
+    pieces: [real(:ramp(400, 350, 1000, 370)), real(:pillar(980, 0, 360)), real(:prize(1170, 250))],
+  },
+  throw: Throw { aim: Aim { angle: 55, power: 94 } },
+}
+
 const arch_prizes = `{"world":"courtyard","form":{"prize":[400,260]}},`
   + `{"world":"reflection","form":{"prize":[600,270]}},`
   + `{"world":"courtyard","form":{"prize":[800,160]}}`
