@@ -7,7 +7,7 @@ import ./flight {
 }
 import ./prize { Prize, Prizes }
 import ./scores { stars_for }
-import ./stone { Stone, is_passing_through }
+import ./stone { Stone, fits, fits_real_stones, is_passing_through }
 import ./water { Splash, Water, is_carried_over, settled }
 import ./world { width }
 
@@ -163,6 +163,11 @@ pub fn Round.tick(edit self) -> List<Event> {
   claim if (old self).is_flying() { identical(@ball(), moved(start, stones, @water.blurs())) }
   claim if (old self).is_flying() { reports_each_hit(result, start, stones, @water.blurs()) }
   claim are_fair(result, @water)
+
+  // Neither the ball's moving nor the water's settling leaves it deep in a solid stone.
+  claim if (old self).is_flying() and fits_real_stones(start, stones) {
+    fits(@ball(), stones, @water.blurs())
+  }
 
   // No blur comes from nowhere, and no splash lasts for ever.
   spec undisturbed = settled(old @water)

@@ -49,6 +49,21 @@ pub spec fn acts_on(stone: Stone, ball: Ball, blurs: [Band]) -> Bool {
     and (stone.world == :courtyard or every band in blurs { not band.covers(contact.point.x) })
 }
 
+// Whether the ball is more than one unit inside this stone, be it solid or not.
+pub spec fn is_deep_in(stone: Stone, ball: Ball) -> Bool {
+  stone.shape.contact(ball.position, radius) is some(contact) and contact.depth > 1.0
+}
+
+// Whether the ball is no more than one unit inside any stone that's solid.
+pub spec fn fits(ball: Ball, stones: [Stone], blurs: [Band]) -> Bool {
+  every stone in stones { not (is_deep_in(stone, ball) and acts_on(stone, ball, blurs)) }
+}
+
+// The same for just the real stones, so it doesn't depend on the water.
+pub spec fn fits_real_stones(ball: Ball, stones: [Stone]) -> Bool {
+  every stone in stones { not (is_deep_in(stone, ball) and stone.world == :courtyard) }
+}
+
 // Where the ball touches a part of a stone that's solid.
 pub data Touch { stone: Stone, contact: Contact }
 
