@@ -35,6 +35,13 @@ pub fn Ball.rebound(edit self, normal: Vector, springiness: F64) -> F64 {
   approach
 }
 
+// Goes back to `place`, and bounces as if a wall stood across the way from there to here.
+pub fn Ball.back_off(edit self, place: Vector, springiness: F64) -> F64 {
+  way_out = (place - @position).unit()
+  @position = place
+  @rebound(way_out, springiness)
+}
+
 // Bounces off the walls and the roof, which both worlds share. Returns the speed of the knock.
 pub fn Ball.keep_in_bounds(edit self) -> F64 {
   claim @is_in_bounds()

@@ -12,7 +12,8 @@ pub fn Draft.challenge(self) -> Challenge? {
   claim (result is not none)
     == (@win is some(win)
       and win.design.pebbles == @design.pebbles
-      and is_permutation(@design.pieces, win.design.pieces))
+      and is_permutation(@design.pieces, win.design.pieces)
+      and win.courtyard() is not none)
 
   // It's the very courtyard that was won, under the name that it has now.
   claim if result is some(offered) {
@@ -30,5 +31,8 @@ pub fn Draft.challenge(self) -> Challenge? {
   are_same =
     (now + then).all(piece => now.count(it => it == piece) == then.count(it => it == piece))
   if not are_same or @design.pebbles != won.design.pebbles { return none }
+
+  // An older game may have saved a win that this one's rules don't give.
+  if won.courtyard() is none { return none }
   Challenge { design: Design { ..won.design, name: @design.name }, throw: won.throw }
 }

@@ -2,8 +2,11 @@
 import ./aim { Aim }
 import ./ball { Ball, radius, ticks_a_second }
 import ./prize { Prize }
-import ./stone { Hit, Stone, acts_in_turn, deflected, is_in_plain_sight, turns_a_tick }
-import ./stone_lemmas { deflects_as_if_gone, deflects_as_if_real }
+import ./stone {
+  Hit, Stone, Touch, acts_in_turn, deflected, fits, fits_real_stones, has_room, is_in_plain_sight,
+  pinched_by, turns_a_tick,
+}
+import ./stone_lemmas { deflects_as_if_gone, deflects_as_if_real, is_passed_over, meets_as_if_real }
 import ./vector { Vector }
 import ./water { Band, Splash, Water }
 
@@ -62,11 +65,27 @@ pub spec fn meets_water_at(ball: Ball, x: F64) -> Bool {
   drifted(ball).position.y <= radius and identical(drifted(ball).position.x, x)
 }
 
-// Where a tick takes the ball among these stones, if it leaves these blurs to be drawn.
-pub spec fn moved(ball: Ball, stones: [Stone], blurs: [Band]) -> Ball {
+// Where a tick's bounces off the stones, the walls and the roof leave the ball.
+pub spec fn knocked(ball: Ball, stones: [Stone], blurs: [Band]) -> Ball {
   var next = deflected(drifted(ball), stones, blurs, turns_a_tick)
   _ = next.keep_in_bounds()
   next
+}
+
+// Where a tick takes the ball among these stones, if it leaves these blurs to be drawn.
+pub spec fn moved(ball: Ball, stones: [Stone], blurs: [Band]) -> Ball {
+  var next = knocked(ball, stones, blurs)
+  if pinched_by(next, stones, blurs) is some(touch) {
+    _ = next.back_off(ball.position, touch.stone.kind.springiness)
+  }
+
+  next
+}
+
+pub spec fn is_touched_only_under(blurs: [Band], stone: Stone, ball: Ball) -> Bool {
+  if stone.shape.contact(ball.position, radius) is some(contact) {
+    any band in blurs { band.left <= contact.point.x <= band.right }
+  }
 }
 
 // Nothing that's shown blurred disturbs a throw: the tick goes as if that stone weren't there.
@@ -79,11 +98,10 @@ pub proof fn a_blurred_stone_is_as_good_as_gone(
 ) {
   require stone.world == :reflection
   require every turn in 0..turns_a_tick {
-    arriving = deflected(drifted(ball), earlier + later, blurs, turn)
-    if stone.shape.contact(arriving.position, radius) is some(contact) {
-      any band in blurs { band.left <= contact.point.x <= band.right }
-    }
+    is_touched_only_under(blurs, stone, deflected(drifted(ball), earlier + later, blurs, turn))
   }
+
+  require is_touched_only_under(blurs, stone, knocked(ball, earlier + later, blurs))
 
   claim identical(
     moved(ball, earlier + [stone] + later, blurs),
@@ -91,6 +109,7 @@ pub proof fn a_blurred_stone_is_as_good_as_gone(
   )
 
   deflects_as_if_gone(drifted(ball), earlier, stone, later, blurs, turns_a_tick)
+  is_passed_over(knocked(ball, earlier + later, blurs), earlier, stone, later, blurs)
 }
 
 // No splash lets a ball through a real stone.
@@ -100,6 +119,7 @@ pub proof fn blurs_leave_real_stones_solid(ball: Ball, stones: [Stone], blurs: [
   claim identical(moved(ball, stones, blurs), moved(ball, stones, []))
 
   deflects_as_if_real(drifted(ball), stones, stones, blurs, turns_a_tick)
+  meets_as_if_real(knocked(ball, stones, blurs), stones, stones, blurs)
 }
 
 // Over a calm pool, a reflected stone turns the ball exactly as a real one would.
@@ -108,6 +128,7 @@ pub proof fn a_calm_reflection_is_as_good_as_real(ball: Ball, stones: [Stone]) {
   claim identical(moved(ball, stones, []), moved(ball, made_real, []))
 
   deflects_as_if_real(drifted(ball), stones, made_real, [], turns_a_tick)
+  meets_as_if_real(knocked(ball, stones, []), stones, made_real, [])
 }
 
 // Whether each stone that bounced the ball is reported as hit.
@@ -139,10 +160,12 @@ pub fn Flight.advance(edit self, stones: [Stone], edit water: Water) -> List<Eve
   claim identical(@ball, moved(old @ball, stones, water.blurs()))
   claim reports_each_hit(result, old @ball, stones, water.blurs())
   claim are_fair(result, water)
+  claim if fits_real_stones(old @ball, stones) { has_room(@ball, stones, water) }
 
   // The ball can't open stones for itself. It has to splash, or be in one that's already blurred.
   claim identical(water, old water)
     or stone.is_passing_through(drifted(old @ball), stones, old water)
+    or pinched_by(old @ball, stones, (old water).blurs()) is not none
     or any event in result { event is :skipped(_) | :sank(_) }
 
   // It splashes only where it meets the water.
@@ -164,27 +187,48 @@ pub fn Flight.advance(edit self, stones: [Stone], edit water: Water) -> List<Eve
 
   // The water can't settle over a ball that's inside a reflected stone, so none is ever trapped.
   if stone.is_passing_through(ball, stones, water) { water.stir(ball.position.x) }
+  var step = step_among(stones, water, @ball, ball)
+
+  // Nor can it settle over one that has to stay where it was.
+  if step.is_pinched and stone.pinch(@ball, stones, water) is not none {
+    water.stir(@ball.position.x)
+    step = step_among(stones, water, @ball, ball)
+  }
+
+  @ticks += 1
+  @slow_ticks = if step.ball.velocity.length() < resting_speed { @slow_ticks + 1 } else { 0 }
+  @ball = step.ball
+  events + step.events
+}
+
+data Step { ball: Ball, events: List<Event>, is_pinched: Bool = false }
+
+// Bounces a ball that has drifted on from `start`. If that leaves it no room, it goes back there.
+fn step_among(stones: [Stone], water: Water, start: Ball, take ball: Ball) -> Step {
+  proved require identical(ball, drifted(start))
+
+  claim identical(result.ball, moved(start, stones, water.blurs()))
+  claim reports_each_hit(result.events, start, stones, water.blurs())
+  claim are_fair(result.events, water)
+  claim every event in result.events { event is :hit(_) | :hit_wall(_, _) }
+  claim if result.is_pinched {
+    identical(result.ball.position, start.position)
+  } else {
+    result.ball.is_in_bounds() and fits(result.ball, stones, water.blurs())
+  }
+
   hits = stone.deflect(edit ball, stones, water)
-  for hit in hits { events.push(:hit(hit)) }
-  prove every hit in hits {
-    any event in events { event is :hit(other) and identical(other.stone, hit.stone) }
-  }
-
-  prove every turn in 0..turns_a_tick {
-    if acts_in_turn(drifted(old @ball), stones, water.blurs(), turn) is some(touch) {
-      any hit in hits { identical(hit.stone, touch.stone) }
-    }
-  }
-
-  prove reports_each_hit(events, old @ball, stones, water.blurs())
-
+  var events = hits.map(hit => Event.hit(hit))
+  is_free = hits.is_empty() and ball.is_in_bounds()
   knock = ball.keep_in_bounds()
   if knock > 0.0 { events.push(:hit_wall(ball.position, knock)) }
 
-  @ticks += 1
-  @slow_ticks = if ball.velocity.length() < resting_speed { @slow_ticks + 1 } else { 0 }
-  @ball = ball
-  events
+  // Most ticks touch nothing, and needn't look at the stones again.
+  if is_free { return Step { ball, events } }
+  Touch { stone, contact } = stone.pinch(ball, stones, water) else return Step { ball, events }
+  speed = ball.back_off(start.position, stone.kind.springiness)
+  events.push(:hit(Hit { stone, point: contact.point, speed }))
+  Step { ball, events, is_pinched: true }
 }
 
 // The two balls have met at the surface. Returns whether they part again.

@@ -1,4 +1,5 @@
 import ./vector { at }
+import ./world { World }
 
 // Flies to the end, and gives the flight and all that happened.
 fn fly(aim: Aim, stones: [Stone]) -> (Flight, List<Event>) {
@@ -77,4 +78,28 @@ test "a ball that has been slow for a second and a half is at rest, though it's 
 
   expect not flight.has_sunk and flight.ticks - last_fast_tick == 360
   expect flight.ball.velocity.x.is_near(31.3, 0.1)
+}
+
+test "the water doesn't settle over a pinched ball that a bounce had left in a blurred stone" {
+  // The pillars are 23 apart, and the blur over the reflected one has just gone.
+  pillars = [
+    stone.pillar(:courtyard, 500.0, 0.0, 380.0),
+    stone.pillar(:reflection, 563.0, 0.0, 380.0),
+  ]
+  var flight = Flight { ball: Ball { position: at(533.0, 200.0) } }, water = Water()
+  expect flight.advance(pillars, edit water) == []
+  expect not water.is_calm(543.0) and flight.ball.position.y < 200.0
+}
+
+test "a ball that drops into a narrow funnel comes to rest where it fits" {
+  // The sides are 26 apart at a height of 149.
+  world = each(World.all)
+  sides = [
+    stone.pillar(world, 480.0, 0.0, 380.0),
+    stone.ramp(world, at(510.0, 20.0), at(540.0, 260.0)),
+  ]
+  var flight = Flight { ball: Ball { position: at(515.0, 360.0) } }, water = Water()
+  while not flight.is_over() { _ = flight.advance(sides, edit water) }
+  expect not flight.has_sunk and flight.ticks < 6 * ticks_a_second
+  expect 140.0 < flight.ball.position.y < 152.0
 }

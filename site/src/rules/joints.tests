@@ -164,6 +164,6 @@ test "in a heap of stones, a throw goes the same way whichever was placed first"
       }
     }
 
-    expect flown.path.all(center => stone.shape.contact(center, radius / 2.0) is none)
+    expect flown.path.all(center => stone.shape.contact(center, radius - 1.0) is none)
   }
 }

@@ -4,12 +4,12 @@ import ./aim { Aim }
 import ./courtyard { Solution }
 import ./design { Design }
 import ./link { Challenge, Throw, courtyard_in }
-import ./piece { Form, Piece }
+import ./piece { Form, Piece, ramp_between }
 import ./rehearsal { Rehearsal, rehearse }
 import ./round { Round }
 import ./samples { real, slit }
 import ./shape { Shape }
-import ./vector { Vector }
+import ./vector { Vector, at }
 import ./world { World }
 
 // Throws among these pieces, with all of their stones in this world.
@@ -27,12 +27,17 @@ test "a link whose throw wins only by squeezing through is refused" {
   expect courtyard_in(slit.fragment()) is none
 }
 
+fn comes_back_to(flown: Rehearsal, x: F64) -> Bool {
+  flown.path.find_where(center => center.x > x) is some(entry)
+    and flown.path[entry..].any(center => center.x < x)
+}
+
 // The ball fits as far as 505.
 test "a ball turns back where a ramp closes in on the roof" {
   flown = fly([real(:ramp(400, 350, 1190, 380))], each(World.all), Aim { angle: 55, power: 94 })
   furthest = flown.path.filter(center => center.y > 350.0).map(center => center.x).max()
   expect 505.0 <= (furthest else 0.0) <= 540.0
-  expect flown.events.last() is some(:sank(x)) and x < 400.0
+  expect comes_back_to(flown, 400.0)
 }
 
 // The ball fits as far as 478.
@@ -41,7 +46,7 @@ test "a ball turns back where two ramps close in on each other" {
   flown = fly(ramps, each(World.all), Aim { angle: 10, power: 100 })
   between = flown.path.filter(center => 130.0 < center.y < 160.0)
   expect 478.0 <= (between.map(center => center.x).max() else 0.0) <= 530.0
-  expect flown.events.last() is some(:sank(x)) and x < 300.0
+  expect comes_back_to(flown, 300.0)
 }
 
 test "a gap of 30 is wide enough, and its link opens" {
@@ -87,18 +92,33 @@ fn depth_in(round: Round) -> F64 {
   deepest
 }
 
-// Stones that keep to the limits, and close in on each other, the roof, the water or the far wall.
-fn narrows(edit dice: random.Rng) -> Design {
-  var design = Design { pebbles: 2 }
-  (count, level) = (dice.between(1, 12), 10 * dice.between(2, 38))
-  while design.pieces.size < count {
-    x = 10 * dice.between(26, 118)
-    height = [40, level, level, 350][dice.below(4)] + 10 * dice.between(-5, 5)
-    form: Form = match dice.below(6) {
-      0 => :pillar(x, height, height + 10 * dice.between(4, 20))
-      1 => :gong(x, height, 10 * dice.between(3, 8))
-      2 => :ramp(x, 10 * dice.between(2, 38), x + 10 * dice.between(6, 12), height)
-      else => :ramp(x, height, x + 10 * dice.between(6, 90), height + 10 * dice.between(-4, 4))
+// Throws with pebbles dropped at random, checks each tick, and gives the ball's path.
+fn checked_path(design: Design, aim: Aim, edit dice: random.Rng) -> List<Vector> {
+  var round = Round(design.courtyard()), path = List<Vector>()
+  expect round.throw(aim) and depth_in(round) == 0.0
+  while round.is_flying() {
+    from = round.ball().position
+    path.push(from)
+    if dice.below(400) == 0 { _ = round.drop_pebble(from.x + F64(dice.between(-200, 200))) }
+    _ = round.tick()
+    expect depth_in(round) <= 1.0 and round.ball().position.distance_to(from) < 5.0
+  }
+
+  path
+}
+
+// Two sides that close in on this part of a path. Where one would break a limit, it's left out, and
+// the roof or the water may stand in for it.
+fn with_wedge(take design: Design, from: Vector, to: Vector, edit dice: random.Rng) -> Design {
+  ((x, height), (end_x, end_height)) = (in_tens(from), in_tens(to))
+  for side in [-1, 1] {
+    // A ramp hangs below the face that's given.
+    (mouth, end) = (10 * side * dice.between(2, 4), 10 * side * dice.between(0, 1))
+    lift = if side > 0 { 20 } else { 0 }
+    form: Form = match dice.below(8) {
+      0 => :pillar(end_x, end_height + 20 * side - 20, end_height + 20 * side + 20)
+      1 => :gong(end_x, end_height + 50 * side + end, 50)
+      else => ramp_between(x, height + mouth + lift, end_x, end_height + end + lift)
     }
 
     piece = Piece { world: World.all[dice.below(2)], form }
@@ -108,19 +128,22 @@ fn narrows(edit dice: random.Rng) -> Design {
   design
 }
 
-test "in whatever is built, the ball is never more than one unit inside a solid stone" (seed: u32) {
-  set_time_limit(120s)
-  var dice = random.new(seed)
-  courtyard = narrows(edit dice).courtyard()
-  for _ in 0..10 {
-    var round = Round(courtyard)
-    expect round.throw(Aim {}.nudged(dice.between(-60, 55), dice.between(0, 55)))
-    while round.is_flying() {
-      expect depth_in(round) <= 1.0
-      if dice.below(400) == 0 { _ = round.drop_pebble(F64(dice.between(0, 1200))) }
-      _ = round.tick()
-    }
+fn in_tens(point: Vector) -> (Int, Int) {
+  tens = point / 10.0 + at(0.5, 0.5)
+  (10 * tens.x.to_int_clamped(0, 120), 10 * tens.y.to_int_clamped(0, 38))
+}
 
-    expect depth_in(round) <= 1.0
+// Each wedge is put in the way of the throw, as the stones before it have left that.
+test "in whatever is built, the ball never jumps, or is more than one unit inside a solid stone" (
+  seed: u32,
+) {
+  set_time_limit(120s)
+  var dice = random.new(seed), design = Design { pebbles: 2 }
+  aim = Aim {}.nudged(dice.between(-50, 35), dice.between(10, 55))
+  for _ in 0..8 {
+    path = checked_path(design, aim, edit dice)
+    tick = dice.below(path.size)
+    end = min(tick + dice.between(60, 240), path.size - 1)
+    design = with_wedge(design, path[tick], path[end], edit dice)
   }
 }

@@ -7,7 +7,7 @@ import ./flight {
 }
 import ./prize { Prize, Prizes }
 import ./scores { stars_for }
-import ./stone { Stone, fits, fits_real_stones, is_passing_through }
+import ./stone { Stone, fits_real_stones, has_room, is_passing_through, pinched_by }
 import ./water { Splash, Water, is_carried_over, settled }
 import ./world { width }
 
@@ -166,13 +166,14 @@ pub fn Round.tick(edit self) -> List<Event> {
 
   // Neither the ball's moving nor the water's settling leaves it deep in a solid stone.
   claim if (old self).is_flying() and fits_real_stones(start, stones) {
-    fits(@ball(), stones, @water.blurs())
+    has_room(@ball(), stones, @water)
   }
 
   // No blur comes from nowhere, and no splash lasts for ever.
   spec undisturbed = settled(old @water)
   claim identical(@water, undisturbed)
     or ((old self).is_flying() and is_passing_through(drifted(start), stones, undisturbed))
+    or ((old self).is_flying() and pinched_by(start, stones, undisturbed.blurs()) is not none)
     or any event in result { event is :skipped(_) | :sank(_) | :dripped(_) }
   claim every splash in @water.splashes {
     is_carried_over(splash, old @water) or accounts_for(result, splash)

@@ -56,12 +56,20 @@ pub spec fn is_deep_in(stone: Stone, ball: Ball) -> Bool {
 
 // Whether the ball is no more than one unit inside any stone that's solid.
 pub spec fn fits(ball: Ball, stones: [Stone], blurs: [Band]) -> Bool {
-  every stone in stones { not (is_deep_in(stone, ball) and acts_on(stone, ball, blurs)) }
+  every stone in stones {
+    not (is_deep_in(stone, ball) and acts_on(stone, ball, blurs))
+  }
 }
 
 // The same for just the real stones, so it doesn't depend on the water.
 pub spec fn fits_real_stones(ball: Ball, stones: [Stone]) -> Bool {
   every stone in stones { not (is_deep_in(stone, ball) and stone.world == :courtyard) }
+}
+
+// Whether the ball fits, or is deep only in reflected stones, with a blur across its whole width.
+pub spec fn has_room(ball: Ball, stones: [Stone], water: Water) -> Bool {
+  fits_real_stones(ball, stones)
+    and (fits(ball, stones, water.blurs()) or water.is_blurred_across(ball.position.x))
 }
 
 // Where the ball touches a part of a stone that's solid.
@@ -82,6 +90,9 @@ pub const turns_a_tick = 8
 
 // A bounce can leave the ball this far into a stone, by rounding.
 const leftover_depth = 1e-9
+
+// A ball that a tick's bounces leave further than this inside a solid stone has no room there.
+const most_give = 1.0
 
 // The first of these stones that the ball meets, among those that act on it.
 pub spec fn first_met(ball: Ball, stones: [Stone], blurs: [Band]) -> Touch? {
@@ -202,6 +213,24 @@ pub fn deflect(edit ball: Ball, stones: [Stone], water: Water) -> List<Hit> {
   }
 
   hits
+}
+
+// The solid stone that leaves no room for a ball that's here, if there is one.
+pub spec fn pinched_by(ball: Ball, stones: [Stone], blurs: [Band]) -> Touch? {
+  touch = try first_met(ball, stones, blurs)
+  if touch.contact.depth <= most_give { none } else { touch }
+}
+
+pub fn pinch(ball: Ball, stones: [Stone], water: Water) -> Touch? {
+  claim identical(result, pinched_by(ball, stones, water.blurs()))
+  claim if result is some(touch) {
+    touch.stone.world == :courtyard or water.is_calm(touch.contact.point.x)
+  } else {
+    fits(ball, stones, water.blurs())
+  }
+
+  nearest = try nearest_touch(ball, stones, water)
+  if nearest.contact.depth <= most_give { none } else { nearest }
 }
 
 // Whether the ball is on its way through a reflected stone that a blur has opened.

@@ -4,7 +4,13 @@ import ./stone { Stone, acts_on, deflected, first_met }
 import ./water { Band }
 
 // A stone that doesn't act on the ball has no say in which one it meets.
-proof fn is_passed_over(ball: Ball, earlier: [Stone], stone: Stone, later: [Stone], blurs: [Band]) {
+pub proof fn is_passed_over(
+  ball: Ball,
+  earlier: [Stone],
+  stone: Stone,
+  later: [Stone],
+  blurs: [Band],
+) {
   require not acts_on(stone, ball, blurs)
 
   claim identical(
@@ -48,7 +54,7 @@ pub spec fn are_as_solid_as(stones: [Stone], real: [Stone], blurs: [Band]) -> Bo
   }
 }
 
-proof fn meets_as_if_real(ball: Ball, stones: [Stone], real: [Stone], blurs: [Band]) {
+pub proof fn meets_as_if_real(ball: Ball, stones: [Stone], real: [Stone], blurs: [Band]) {
   require are_as_solid_as(stones, real, blurs)
 
   claim match (first_met(ball, stones, blurs), first_met(ball, real, [])) {

@@ -57,13 +57,15 @@ pub fn Water.splash(edit self, x: F64) {
   @splashes.push(Splash { x })
 }
 
-pub fn Water.stir(edit self, x: F64) {
-  // A wake covers the whole of a ball whose center is at `x`.
-  claim if 0.0 <= x <= width {
-    every spot: F64 {
-      if x - radius <= spot <= x + radius { not @is_calm(spot) }
-    }
+// Whether blurs cover the whole of a ball whose center is at `x`.
+pub spec fn Water.is_blurred_across(self, x: F64) -> Bool {
+  every spot: F64 {
+    if x - radius <= spot <= x + radius { not @is_calm(spot) }
   }
+}
+
+pub fn Water.stir(edit self, x: F64) {
+  claim if 0.0 <= x <= width { @is_blurred_across(x) }
 
   @wake = Wake { x, ticks_left: wake_ticks }
 }
