@@ -18,7 +18,27 @@ def expect_all_back(tab, case):
     assert tab.run("probe.words()") == words, f"{case}: the page has changed"
 
 
+def expect_any_canvas_back(tab, case, enter):
+    """The same, for each canvas that entering a place makes, if the browser wipes just that one."""
+    before = tab.run("probe.canvasCount()")
+    tab.run(enter)
+    ages = list(range(tab.run("probe.canvasCount()") - before))
+    tab.run("probe.keepPicture()")
+    for age in ages + ["null"]:
+        changed = tab.run(f"probe.wipe({age}).then(probe.changedValues)")
+        assert changed == 0, f"{case}, canvas {age}: {changed} of the picture's values differ"
+
+
 with open_site(PROBE) as tab:
+    # The Leaking Roof's drip blurs the pool, which shows a part that's otherwise hidden.
+    for case, enter in [
+        ("a blur", "probe.choose('10. The Leaking Roof').then(() => probe.play(45))"),
+        ("a wish", "probe.choose('Make a wish')"),
+        ("the workshop", "probe.choose('Build a courtyard').then(() => probe.click('Add a ramp'))"),
+        ("a trial", "probe.click('Try it')"),
+    ]:
+        expect_any_canvas_back(tab, case, enter + ".then(() => probe.frames(2))")
+
     tab.run("probe.choose('3. Two Gates').then(() => probe.aim(10, 80))")
     expect_all_back(tab, "before a throw")
 

@@ -6,6 +6,14 @@
   let kept = null
   window.requestAnimationFrame = (callback) => nextFrame(() => callback(clock))
 
+  // Every canvas that the game has drawn on, whether or not it's on the page.
+  const canvases = new Set()
+  const getContext = HTMLCanvasElement.prototype.getContext
+  HTMLCanvasElement.prototype.getContext = function (...options) {
+    canvases.add(this)
+    return getContext.apply(this, options)
+  }
+
   const shown = () => document.querySelector("canvas")
 
   // This reads a copy, since a canvas that's read from is moved off the GPU.
@@ -64,5 +72,21 @@
     },
 
     changedValues: () => pixels().reduce((count, value, i) => count + (value != kept[i]), 0),
+
+    // Does what a reset does, to just one canvas, counting back from the newest. The page's own
+    // canvas is the oldest, so it's given as null.
+    async wipe(age) {
+      const canvas = age === null ? shown() : [...canvases].at(-1 - age)
+      canvas.dispatchEvent(new Event("contextlost"))
+
+      // Unless its size changes, Chromium goes on drawing from a copy of what it had.
+      canvas.width += 1
+      canvas.width -= 1
+      await probe.frames(1)
+      canvas.dispatchEvent(new Event("contextrestored"))
+      await probe.frames(3)
+    },
+
+    canvasCount: () => canvases.size,
   }
 }
