@@ -28,14 +28,26 @@ task follow_window {
   }
 }
 
+// The canvases that the picture is made from, and how often the browser has given one back blank,
+// after resetting its graphics.
+var canvases: List<HTMLCanvasElement> = []
+var resets = 0
+
+task count_resets {
+  restart on @canvases
+
+  for canvas in @canvases { canvas.on_contextrestored(_ => @resets += 1) }
+}
+
 fn animate(canvas: HTMLCanvasElement) {
   pen = canvas.get_context("2d") else return
   loop {
-    painted_for = (@sharpness, game.place)
+    painted_for = (@sharpness, game.place, @resets)
     canvas.width = (width * @sharpness).round()
     canvas.height = (2.0 * height * @sharpness).round()
     backdrop = Backdrop(game.round.courtyard, @sharpness)
-    while (@sharpness, game.place) == painted_for {
+    @canvases = [canvas] + backdrop.sheets()
+    while (@sharpness, game.place, @resets) == painted_for {
       draw(pen, backdrop)
       _ = await Window.next_frame()
     }

@@ -1,4 +1,4 @@
-// The parts of the picture that stay still, which are painted once for each courtyard.
+// The parts of the picture that stay still, which are painted ahead and kept.
 import browser
 import ../rules/courtyard { Courtyard, ledge }
 import ../rules/world { World, height, width }
@@ -26,6 +26,8 @@ pub fn Backdrop.new(courtyard: Courtyard, sharpness: F64) -> Backdrop {
     murk: sheet(murk_sharpness, pen => paint_murk(pen, courtyard)),
   }
 }
+
+pub fn Backdrop.sheets(self) -> List<HTMLCanvasElement> { [@courtyard, @reflection, @murk] }
 
 pub fn Backdrop.draw(self, pen: Pen, world: World) {
   pen.draw_image(if world == :courtyard { @courtyard } else { @reflection }, 0, 0, width, height)
