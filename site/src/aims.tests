@@ -168,14 +168,36 @@ test "a throw that the hint aimed isn't remembered, so the next round doesn't ge
   expect aim_on_choosing(tab, "1. The Other Ball") == "60° 40%" and tally(tab)[2] == "0 throws"
 }
 
-test "a throw of my own is remembered, even with a hint before it or during it" {
+test "a throw of my own is remembered, even with a hint during it" {
   tab = open_game()
   throw(tab, 60, 40)
   tab.press("h")
   expect aim_on_choosing(tab, "1. The Other Ball") == "60° 40%"
+}
+
+test "a hint that's nudged by one step isn't remembered either" {
+  tab = open_game()
+  has_thrown = each(true, false)
+  if has_thrown {
+    throw(tab, 60, 40)
+    wait(4s)
+  }
+
   for key in ["h", "up", "space"] { tab.press(key) }
+  wait(3s)
+  expect tally(tab)[2] == (if has_thrown { "3 throws" } else { "2 throws" })
+  expect tab.name_of(css(".verdict .stars")) == "2 stars"
   tab.reload()
-  expect aim_shown(tab) == "43° 68%" and tally(tab)[2] == "0 throws"
+  expect aim_on_choosing(tab, "1. The Other Ball") == if has_thrown { "60° 40%" } else { "30° 45%" }
+}
+
+test "no throw is remembered while a hint outlasts starting over, and one in the next round is" {
+  tab = open_game()
+  for key in ["h", "r"] { tab.press(key) }
+  throw(tab, 20, 30)
+  expect aim_on_choosing(tab, "1. The Other Ball") == "30° 45%"
+  throw(tab, 20, 30)
+  expect aim_on_choosing(tab, "1. The Other Ball") == "20° 30%"
 }
 
 test "aims that can't be read are treated as none, and leave the scores alone" {
