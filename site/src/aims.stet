@@ -14,8 +14,8 @@ pub fn remember(aim: Aim) {
   // It's the aim of a ball that has just been thrown.
   proved require game.round.is_flying() and identical(game.round.ball(), aim.launch())
 
-  // It isn't a hint's, which the next round wouldn't count.
-  proved require not (game.round.is_hinted and aim == game.round.courtyard.solution.aim)
+  // It can't have come from a hint, which the next round wouldn't count.
+  proved require not game.round.is_hinted
 
   home = game.place.home(workshop.id) else return
   @saved.change(it => it.record(home, aim))
