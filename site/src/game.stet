@@ -133,7 +133,7 @@ pub fn throw() {
   aiming.let_go()
   if not @round.throw(chosen) { return }
   aiming.set(chosen)
-  if not @round.is_aim_of_hint(chosen) { aims.remember(chosen) }
+  if not @round.is_hinted { aims.remember(chosen) }
   @trail = []
   if @is_trial { trial.note_throw(chosen) }
   sounds.play_throw()

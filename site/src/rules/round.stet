@@ -94,11 +94,6 @@ pub fn Round.take_hint(edit self) {
   @is_hinted = true
 }
 
-// Whether this is the aim that the round's hint sets, and so isn't the player's own.
-pub fn Round.is_aim_of_hint(self, aim: Aim) -> Bool {
-  @is_hinted and aim == @courtyard.solution.aim
-}
-
 // The same courtyard from the beginning. A hint is kept, and still counts, until it's cleared.
 pub fn Round.started_over(self) -> Round {
   claim result.is_hinted == (@is_hinted and not @is_won())
