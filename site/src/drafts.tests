@@ -1,0 +1,67 @@
+// What becomes of a courtyard that's deleted in one tab while another has it open.
+import json
+import test_tabs { BrowserTab, css, wait }
+import ./helpers { choose, open_game, own_courtyards, place, tally, throw }
+import ./rules/samples { arch }
+
+with test_tabs
+
+const news = "That courtyard was deleted in another tab."
+const arch_file = "courtyards/arch"
+
+fn save_arch(tab: BrowserTab) {
+  tab.store_file(arch_file, json.encode(Draft { started: Clock.now(), design: arch.design }))
+  wait(200ms)
+}
+
+// The first tab is building the arch, and the second is asking whether to delete it.
+fn open_two_tabs() -> (BrowserTab, BrowserTab) {
+  first = open_game()
+  save_arch(first)
+  choose(first, "My courtyard")
+  second = open_game()
+  second.set_frame_rate(1)
+  second.click(css(".place"))
+  second.click("Delete My courtyard")
+  (first, second)
+}
+
+// It's neither saved nor listed, even after a reload, and nor is its aim.
+fn expect_gone(tabs: [BrowserTab]) {
+  for tab in tabs {
+    tab.reload()
+    tab.set_frame_rate(1)
+    tab.click(css(".place"))
+    expect own_courtyards(tab) == [] and tab.stored_file(arch_file) is none
+    expect not (tab.stored(:local, "aims") else "").contains("arch")
+  }
+}
+
+test "a tab that's building or trying a deleted courtyard leaves it, and says why" {
+  set_time_limit(120s)
+  (first, second) = open_two_tabs()
+  if each(false, true) {
+    first.click("Try it")
+    throw(first, 42, 68)
+    wait(400ms)
+  }
+
+  second.click("Delete")
+  wait(3s)
+  expect place(first) == "1. The Other Ball" and tally(first)[2] == "0 throws"
+  expect first.is_visible(news) and not second.is_visible(news)
+  expect first.count(css("dialog")) == 0 and own_courtyards(second) == []
+  expect_gone([first, second])
+}
+
+test "a tab that has gone on from a deleted courtyard carries on, and says nothing" {
+  set_time_limit(120s)
+  (first, second) = open_two_tabs()
+  choose(first, "2. Empty Air")
+  throw(first, 85, 60)
+  second.click("Delete")
+  wait(400ms)
+  expect place(first) == "2. Empty Air" and tally(first)[2] == "1 throw"
+  expect first.is_visible("Call back") and not first.is_visible(news)
+  expect_gone([first, second])
+}
