@@ -65,3 +65,31 @@ test "a tab that has gone on from a deleted courtyard carries on, and says nothi
   expect first.is_visible("Call back") and not first.is_visible(news)
   expect_gone([first, second])
 }
+
+// The sun at (800, 160) wins this trial after 1.33 seconds, and a frame lasts a twelfth of one.
+test "a courtyard stays deleted, however near to that moment another tab wins it" {
+  set_time_limit(120s)
+  (first, second) = open_two_tabs()
+  first.click("Try it")
+  throw(first, 42, 68)
+  wait(each(1250ms, 1330ms, 1420ms, 3s))
+  second.click("Delete")
+  wait(2s)
+  expect first.is_visible(news) and first.count(css("dialog")) == 0
+  expect_gone([first, second])
+}
+
+// Whatever a tab does to a courtyard, this is all that can come of it. It hasn't heard of the
+// deletion yet, or it's running an older game.
+test "a save that arrives after the deletion doesn't bring a courtyard or its aim back" {
+  set_time_limit(120s)
+  (first, second) = open_two_tabs()
+  second.click("Delete")
+  if each(false, true) { second.reload() }
+  save_arch(first)
+  first.store(:local, "aims", `{"listed": {}, "own": {"arch": {"angle": 42, "power": 68}}}`)
+  wait(200ms)
+  first.click(css(".place"))
+  expect own_courtyards(first) == []
+  expect_gone([first, second])
+}

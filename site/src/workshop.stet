@@ -37,6 +37,9 @@ pub live can_undo = @history.can_undo()
 // Whether this one of the player's courtyards is being built or tried.
 pub fn is_showing(draft_id: Str) -> Bool { (game.is_building or game.is_trial) and @id == draft_id }
 
+// Only what's being built or tried is ever saved, so that mustn't be a courtyard that has gone.
+tested claim if is_showing(@id) { drafts.find(@id) is not none }
+
 pub fn build_new() {
   draft_id = page.uuid()
   drafts.save(draft_id, Draft { started: Clock.now() })
