@@ -93,3 +93,38 @@ test "a save that arrives after the deletion doesn't bring a courtyard or its ai
   expect own_courtyards(first) == []
   expect_gone([first, second])
 }
+
+test "the news waits in a hidden tab, and goes when another courtyard is chosen" {
+  set_time_limit(120s)
+  (first, second) = open_two_tabs()
+  first.store(:local, "scores", `{"fewest_throws": {"The Other Ball": 1}}`)
+  first.hide()
+  second.click("Delete")
+  second.close()
+  wait(1m)
+  first.show()
+  wait(200ms)
+  first.screenshot("deleted")
+  expect place(first) == "2. Empty Air" and first.is_visible(news)
+  choose(first, "3. Two Gates")
+  expect not first.is_visible(news)
+}
+
+test "a courtyard whose record has gone is left, but not one that can't be read or saved" {
+  tab = open_game()
+  save_arch(tab)
+  choose(tab, "My courtyard")
+  tab.store_file(arch_file, "from a newer game")
+  wait(200ms)
+  expect place(tab) == "Workshop"
+  tab.store_file(arch_file, none)
+  wait(200ms)
+  expect place(tab) == "1. The Other Ball" and tab.is_visible(news)
+
+  tab.set_storage_full(true)
+  tab.click(css(".place"))
+  tab.click("Build a courtyard")
+  tab.store(:local, "deleted", `{"ids": ["another"]}`)
+  wait(200ms)
+  expect place(tab) == "Workshop" and not tab.is_visible(news)
+}

@@ -62,6 +62,7 @@ pub fn enter(place: Place) {
   claim if place is :linked(courtyard) { identical(@round.courtyard, courtyard) }
 
   opening = place.opening_aim(workshop.id, aims.last)
+  workshop.tell_of_deletion.stop()
   @place = place
   begin(Round(place.courtyard()))
   aiming.set(opening)
