@@ -76,3 +76,54 @@ test "a press that comes later, or somewhere else, does throw" {
 
   expect tally(tab)[2] == "1 throw"
 }
+
+// Presses a key twice, an eighth of a second apart.
+fn press_twice(tab: BrowserTab, key: Str) {
+  tab.press(key)
+  wait(125ms)
+  tab.press(key)
+}
+
+test "a doubled key on Next courtyard spends no throw, and the same key throws a second later" {
+  key = each("space", "enter")
+  tab = open_game()
+  tab.type("Angle", "42")
+  tab.type("Power", "68")
+  tab.press_in("Throw", key)
+  wait(3s)
+  expect tab.is_focused("Next courtyard")
+  press_twice(tab, key)
+  expect helpers.place(tab) == "2. Empty Air" and tally(tab)[2] == "0 throws"
+  wait(1s)
+  tab.press(key)
+  expect tally(tab)[2] == "1 throw"
+}
+
+test "Enter twice on Throw leaves the ball flying, and a later Enter calls it back" {
+  tab = open_game()
+  choose(tab, "2. Empty Air")
+  tab.focus("Throw")
+  press_twice(tab, "enter")
+  expect tally(tab)[2] == "1 throw" and tab.is_visible("Call back")
+  wait(400ms)
+  tab.press("enter")
+  expect tab.is_visible("Throw")
+}
+
+test "Space twice on Close spends no pebble" {
+  tab = open_game()
+  choose(tab, "8. The Pebble")
+  throw(tab, 85, 60)
+  tab.press("?")
+  tab.focus("Close")
+  press_twice(tab, "space")
+  expect tab.count(css("dialog")) == 0 and tally(tab)[3] == "1 pebble"
+}
+
+test "a key twice on Throw still drops a pebble" {
+  tab = open_game()
+  choose(tab, "8. The Pebble")
+  tab.focus("Throw")
+  press_twice(tab, each("space", "enter"))
+  expect tally(tab)[2..] == ["1 throw", "0 pebbles"]
+}
