@@ -127,3 +127,84 @@ test "a key twice on Throw still drops a pebble" {
   press_twice(tab, each("space", "enter"))
   expect tally(tab)[2..] == ["1 throw", "0 pebbles"]
 }
+
+// Closes a dialog or goes on by this key, and checks that a quick second press costs nothing.
+fn expect_second_is_free(tab: BrowserTab, target: Str, key: Str) {
+  tab.press_in(target, key)
+  expect tab.count(css("dialog")) == 0
+  (before, was_flying) = (tally(tab), tab.is_visible("Call back"))
+  wait(125ms)
+  tab.press(key)
+  expect (target, tally(tab), tab.is_visible("Call back")) == (target, before, was_flying)
+}
+
+test "wherever a key leaves a screen, that key again at once spends no throw and no pebble" {
+  set_time_limit(120s)
+  key = each("space", "enter")
+  (screen, target) = each(
+    (Screen.verdict, "Play again"),
+    (Screen.verdict, "Next courtyard"),
+    (Screen.courtyards, "Close"),
+    (Screen.courtyards, css(".courtyards button", text: "2. Empty Air")),
+    (Screen.courtyards, "Make a wish"),
+    (Screen.help, "Close"),
+  )
+
+  tab = open_game()
+  _ = show(tab, screen)
+  expect_second_is_free(tab, target, key)
+}
+
+// Outside a dialog, Space presses a button only in the workshop.
+test "nor does it after Go on or Try it" {
+  tab = open_game()
+  _ = show(tab, :cleared)
+  expect_second_is_free(tab, "Go on", "enter")
+  for key in ["space", "enter"] {
+    choose(tab, "1. The Other Ball")
+    tab.click(css(".place"))
+    tab.click("Build a courtyard")
+    expect_second_is_free(tab, "Try it", key)
+  }
+}
+
+type Play = ready | flying | flying_with_a_pebble
+
+test "nor does it on whichever control a dialog gives the focus back to" {
+  set_time_limit(120s)
+  (key, play) = (each("space", "enter"), each(Play.all))
+  tab = open_game()
+  tab.set_frame_rate(1)
+  choose(tab, if play == :flying_with_a_pebble { "8. The Pebble" } else { "2. Empty Air" })
+  tab.type("Angle", "85")
+  for stop in 0..tab.count(css("header button, footer button, footer input")) {
+    wait(600ms)
+    tab.press("r")
+    if play != :ready { tab.press("space") }
+    tab.focus(css(".place"))
+    for _ in 0..stop { tab.press("tab") }
+
+    // This takes back throws, and so it can't spend one.
+    if tab.is_focused("Start over") { continue }
+    tab.press("?")
+    expect_second_is_free(tab, "Close", key)
+    if tab.count(css("dialog")) > 0 { tab.press("escape") }
+  }
+}
+
+test "the half second runs from when Space is let go, and another key isn't held back" {
+  tab = open_game()
+  tab.press("?")
+  tab.focus("Close")
+  tab.key_down("space")
+  wait(1s)
+  tab.key_up("space")
+  wait(450ms)
+  tab.press("space")
+  expect tab.count(css("dialog")) == 0 and tally(tab)[2] == "0 throws"
+  tab.press_in("Throw", "enter")
+  expect tally(tab)[2] == "1 throw"
+
+  for key in ["r", "?", "escape", "space"] { tab.press(key) }
+  expect tally(tab)[2] == "1 throw"
+}
