@@ -1,7 +1,7 @@
 // The bars above and below the picture.
 import icons { Icon }
 import ./aiming
-import ./double_press
+import ./double_press { Stroke }
 import ./game
 import ./rules/aim { Aim, least_angle, least_power, most_angle, most_power }
 import ./rules/courtyard { Courtyard }
@@ -26,6 +26,7 @@ pub view TopBar() {
           label="Hint, which costs a throw"
           icon={icons.lightbulb}
           on.click={game.ask_for_hint()}
+          on.keydown={if double_press.is_second_key(event) { event.prevent_default() }}
         />
       }
       if not game.is_building {
@@ -41,8 +42,8 @@ pub view TopBar() {
   </header>
 }
 
-view Tool(label: Str, icon: icons.Drawing, on.click) {
-  <button class="ghost icon" aria-label={label} data-tip={label} on.click={on.click()}>
+view Tool(label: Str, icon: icons.Drawing, ...button) {
+  <button class="ghost icon" aria-label={label} data-tip={label} ...>
     <Icon name={icon}/>
   </button>
 }
@@ -127,7 +128,12 @@ view AimSliders() {
 
 // This is always the same button, so that it keeps the focus from one throw to the next.
 view MainButton() {
-  <button class="main-button" class.primary={@duty != :call_back} on.click={perform_duty(event)}>
+  <button
+    class="main-button"
+    class.primary={@duty != :call_back}
+    on.click={perform_duty(event)}
+    on.keydown={if event.key == "Enter" { hear_enter(event) }}
+  >
     {@duty.label}
   </button>
 }
@@ -147,6 +153,17 @@ live duty = if game.round.is_won() {
   Duty.call_back
 } else {
   Duty.throw
+}
+
+var enter_on_throw: Stroke? = none
+
+// Keeps a doubled Enter from pressing the button again, where that would cost something.
+fn hear_enter(event: KeyEvent) {
+  if @duty == :go_on { return double_press.note_first_key(event) }
+  undoes_throw =
+    @duty == :call_back and @enter_on_throw is some(first) and first.is_doubled_by(event)
+  if undoes_throw or double_press.is_second_key(event) { return event.prevent_default() }
+  if @duty == :throw { @enter_on_throw = Stroke(event) }
 }
 
 fn perform_duty(event: PointerEvent) {

@@ -34,6 +34,8 @@ pub view Bench() {
           double_press.note_first_half(event)
           workshop.try_it()
         }
+        on.keydown={double_press.note_first_key(event)}
+        on.keyup={double_press.note_first_key(event)}
       >
         <Icon name={icons.play}/>
         "Try it"

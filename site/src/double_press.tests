@@ -1,4 +1,4 @@
-import test_tabs { BoundingBox, BrowserTab, css, wait }
+import test_tabs { BoundingBox, BrowserTab, css, role, wait }
 import ./helpers { choose, open_game, tally, throw }
 
 with test_tabs
@@ -185,7 +185,7 @@ test "nor does it on whichever control a dialog gives the focus back to" {
     for _ in 0..stop { tab.press("tab") }
 
     // This takes back throws, and so it can't spend one.
-    if tab.is_focused("Start over") { continue }
+    if tab.is_focused(role(:button, "Start over")) { continue }
     tab.press("?")
     expect_second_is_free(tab, "Close", key)
     if tab.count(css("dialog")) > 0 { tab.press("escape") }

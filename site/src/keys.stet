@@ -1,6 +1,7 @@
 // Playing by the keyboard. One list feeds both the keys and the help.
 import widgets/shortcuts { Command, Listener }
 import ./aiming
+import ./double_press
 import ./dragging
 import ./game
 import ./rules/piece { grid }
@@ -71,6 +72,7 @@ pub fn press(event: KeyEvent) {
 
   // Holding Space mustn't throw and then spend a pebble.
   if event.repeat and order is not :nudge(_, _) | :move(_, _) { return }
+  if double_press.is_second_key(event) and order == :act { return }
   match order {
     :act => if game.can_drop_pebble { game.drop_pebble_under_ball() } else { game.throw() }
     :nudge(angle, power) => aiming.set(aiming.aim.nudged(angle, power))

@@ -26,7 +26,13 @@ pub view OpenSheet() {
 }
 
 view GameDialog(children: view(), ...dialog) {
-  <Dialog on.close={game.close_sheet()} on.pointerdown={double_press.note_first_half(event)} ...>
+  <Dialog
+    on.close={game.close_sheet()}
+    on.pointerdown={double_press.note_first_half(event)}
+    on.keydown={double_press.note_first_key(event)}
+    on.keyup={double_press.note_first_key(event)}
+    ...
+  >
     children()
   </Dialog>
 }
