@@ -219,11 +219,11 @@ fn step_among(stones: [Stone], water: Water, start: Ball, take ball: Ball) -> St
 
   hits = stone.deflect(edit ball, stones, water)
   var events = hits.map(hit => Event.hit(hit))
-  is_free = hits.is_empty() and ball.is_in_bounds()
+  is_free = hits.size < turns_a_tick and ball.is_in_bounds()
   knock = ball.keep_in_bounds()
   if knock > 0.0 { events.push(:hit_wall(ball.position, knock)) }
 
-  // Most ticks touch nothing, and needn't look at the stones again.
+  // Most ticks get the ball clear with turns to spare, and needn't look at the stones again.
   if is_free { return Step { ball, events } }
   Touch { stone, contact } = stone.pinch(ball, stones, water) else return Step { ball, events }
   speed = ball.back_off(start.position, stone.kind.springiness)

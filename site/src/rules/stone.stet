@@ -188,6 +188,11 @@ pub fn deflect(edit ball: Ball, stones: [Stone], water: Water) -> List<Hit> {
 
   claim result.is_empty() == every stone in stones { not acts_on(stone, old ball, water.blurs()) }
 
+  // It stops early only when the ball is clear.
+  claim if result.size < turns_a_tick {
+    pinched_by(ball, stones, water.blurs()) is none and fits(ball, stones, water.blurs())
+  }
+
   // No stone moves the ball without owning up to it.
   claim if result.is_empty() { identical(ball, old ball) }
 
