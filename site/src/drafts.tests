@@ -54,6 +54,25 @@ test "a tab that's building or trying a deleted courtyard leaves it, and says wh
   expect_gone([first, second])
 }
 
+test "a list that's open stays open when another tab deletes what's behind it, and after OK" {
+  set_time_limit(120s)
+  first = helpers.open_workshop()
+  first.type("Name", "Kept")
+  first.click(css(".place"))
+  first.click("Build a courtyard")
+  helpers.build_arch(first)
+  first.click(css(".place"))
+
+  second = open_game()
+  second.set_frame_rate(1)
+  for button in [css(".place"), "Delete My courtyard", "Delete"] { second.click(button) }
+  wait(200ms)
+  expect place(first) == "1. The Other Ball" and first.is_visible(news)
+  expect first.is_visible("Your courtyards") and own_courtyards(first) == ["Kept"]
+  first.click("OK")
+  expect not first.is_visible(news) and own_courtyards(first) == ["Kept"]
+}
+
 test "a tab that has gone on from a deleted courtyard carries on, and says nothing" {
   set_time_limit(120s)
   (first, second) = open_two_tabs()

@@ -75,6 +75,21 @@ test "a second finger drags nothing, and neither does a slip or an interrupted t
   expect numbers(tab) == ["700", "220"]
 }
 
+test "going to another tab calls off the drag of a piece, which is then no step" {
+  tab = open_workshop()
+  tab.click("Add a sun")
+  point_at(tab, 700.0, 220.0)
+  tab.pointer_down()
+  point_at(tab, 500.0, 220.0)
+  expect numbers(tab) == ["500", "220"]
+  tab.hide()
+  tab.show()
+  tab.pointer_up()
+  expect numbers(tab) == ["700", "220"]
+  tab.click("Undo")
+  expect tab.texts(css("option")) == ["Nothing selected"] and tab.is_disabled("Undo")
+}
+
 test "removing a piece in the middle of its drag ends the drag" {
   tab = open_workshop()
   for button in ["Add a moon", "Add a sun"] { tab.click(button) }

@@ -26,6 +26,23 @@ test "a drag that goes back to the ball is called off, and leaves the aim as it 
   expect tally(tab) == untouched and readings(tab) == ["30°", "45%"]
 }
 
+test "a right click on the picture throws nothing" {
+  tab = open_game()
+  tab.right_click(css("canvas"))
+  expect tally(tab) == untouched and readings(tab) == ["30°", "45%"]
+}
+
+test "going to another tab calls off the drag of an aim" {
+  tab = open_game()
+  point_at(tab, 356.0, 252.0)
+  tab.pointer_down()
+  expect readings(tab) == ["37°", "50%"]
+  tab.hide()
+  tab.show()
+  tab.pointer_up()
+  expect tally(tab) == untouched and readings(tab) == ["30°", "45%"]
+}
+
 test "a second finger neither aims nor throws, and an interrupted touch throws nothing" {
   tab = open_game()
   (x, y) = pixels_to(tab, 356.0, 252.0)

@@ -65,6 +65,18 @@ test "a hint and then starting over earns two stars in Three Gongs too" {
   )
 }
 
+test "a hint's advice says when to drop a pebble, or to wait for a drip" {
+  (title, advice) = each(
+    ("8. The Pebble", "Drop a pebble under the ball as it passes each gray mark."),
+    ("10. The Leaking Roof", "Throw just as a drip lands."),
+  )
+
+  tab = open_game()
+  choose(tab, title)
+  tab.press("h")
+  expect tab.texts(css(".lesson")) == ["The ribbon shows the way. {advice}"]
+}
+
 test "a hint is counted once, however often it's asked for or the round starts over" {
   tab = open_game()
   for key in ["h", "r", "r", "h", "r"] {

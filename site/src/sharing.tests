@@ -149,6 +149,30 @@ test "a link holds when and where the pebble was dropped, and a flipped pillar l
   expect tally(tab)[..3] == ["1/2 suns", "0/1 moons", "1 throw"]
 }
 
+test "a link holds two pebbles from a throw's first tick in order, and its hint gives places" {
+  set_time_limit(120s)
+  tab = open_workshop()
+  build_arch(tab)
+  tab.click("2 pebbles")
+  tab.click("Try it")
+  throw(tab, 42, 68)
+  tab.press("space")
+  tap_at(tab, 1000.0, -100.0)
+  wait(3s)
+
+  link = copy_link(tab)
+  courtyard = courtyard_in(link[2..]) else panic("the link should open")
+  [first, second] = courtyard.solution.taps else panic("there were two pebbles")
+  expect first.tick == 0 and first.x.is_near(196.0, 1.0)
+  expect second.tick == 0 and second.x.is_near(1000.0, 1.0)
+
+  tab.visit(link)
+  tab.press("h")
+  expect tab.texts(css(".lesson")) == [
+    "The ribbon shows the way. A gray mark on it is the moment to drop a pebble, and its ring on the water is the place to tap.",
+  ]
+}
+
 test "a saved win that squeezed through a slit keeps its pieces, and has no link until it's won" {
   set_time_limit(120s)
   tab = open_game()

@@ -1,5 +1,5 @@
 import test_tabs { BrowserTab, css, wait }
-import ./helpers { choose, open_game, place, tally, throw }
+import ./helpers { choose, open_game, place, tally, throw, total_stars }
 
 with test_tabs
 
@@ -20,6 +20,32 @@ test "clearing a courtyard in one throw earns three stars, and leads to the next
   expect tab.name_of(css(".verdict .stars")) == "3 stars" and tab.count(css(".earned")) == 3
   tab.click("Next courtyard")
   expect place(tab) == "2. Empty Air" and tally(tab) == ["0/2 suns", "0/2 moons", "0 throws"]
+}
+
+test "the verdict's praise and its stars go by the number of throws" {
+  (misses, words, stars) = each(
+    (0, "The lion is astonished", "3 stars"),
+    (2, "The lion purrs", "2 stars"),
+    (3, "The lion is content", "1 star"),
+  )
+
+  tab = open_game()
+  for _ in 0..misses {
+    throw(tab, 60, 40)
+    wait(4s)
+  }
+
+  throw(tab, 42, 68)
+  wait(3s)
+  expect tab.texts(css(".verdict h2")) == [words] and tab.name_of(css(".verdict .stars")) == stars
+}
+
+test "with all twelve cleared in one throw, the game opens at the first, and lists 36 stars" {
+  tab = open_game()
+  entries = courtyards.all.map(courtyard => `"` + courtyard.name + `": 1`)
+  tab.store(:local, "scores", `{"fewest_throws": {` + entries.join(", ") + `}}`)
+  tab.reload()
+  expect place(tab) == "1. The Other Ball" and total_stars(tab) == "36 of 36 stars"
 }
 
 test "the best score outlasts a worse one and a reload, which opens the first courtyard not cleared" {

@@ -1,7 +1,10 @@
+import json
 import test_tabs { BrowserTab, css, wait }
 import ./helpers {
   build_arch, color_at, open_workshop, place, readings, shows_moon, shows_sun, tally, throw,
 }
+import ./rules/draft { Draft }
+import ./rules/samples { wedge }
 
 with test_tabs
 
@@ -52,6 +55,38 @@ test "the path outlasts starting over and a trial with no throw, but not another
   tab.click(css(".place"))
   tab.click("Build a courtyard")
   expect shows_path(tab, 528.0, 281.0) == (false, false)
+}
+
+test "a trial's advice says what it lacks, or how to earn a link" {
+  set_time_limit(120s)
+  tab = open_workshop()
+  tab.click("Try it")
+  expect tab.texts(css(".lesson")) == [
+    "With no prizes, this can't be cleared. Throw, and then go back and hang some along the path.",
+  ]
+
+  tab.click("Back to building")
+  build_arch(tab)
+  tab.click("Try it")
+  expect tab.texts(css(".lesson")) == ["Clear it in one throw to earn a link."]
+
+  for button in ["Back to building", "1 pebble", "Try it"] { tab.click(button) }
+  expect tab.texts(css(".lesson"))
+    == ["Clear it in one throw to earn a link. Tap while the ball flies to drop a pebble."]
+}
+
+test "a ball that's jammed in a wedge stays in play until the fifteen seconds are up" {
+  set_time_limit(120s)
+  tab = helpers.open_game()
+  tab.store_file("courtyards/wedge", json.encode(Draft { started: Clock.now(), design: wedge }))
+  wait(200ms)
+  helpers.choose(tab, "My courtyard")
+  tab.click("Try it")
+  throw(tab, 68, 78)
+  wait(14s)
+  expect tab.is_visible("Call back") and helpers.shows_ball(tab, 414.0, 164.0)
+  wait(2s)
+  expect tab.is_visible("Throw")
 }
 
 test "a trial with no prizes is never cleared" {

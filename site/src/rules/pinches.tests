@@ -7,7 +7,7 @@ import ./link { Challenge, Throw, courtyard_in }
 import ./piece { Form, Piece, ramp_between }
 import ./rehearsal { Rehearsal, rehearse }
 import ./round { Round }
-import ./samples { real, slit }
+import ./samples { real, slit, wedge }
 import ./shape { Shape }
 import ./vector { Vector, at }
 import ./world { World }
@@ -47,6 +47,12 @@ test "a ball turns back where two ramps close in on each other" {
   between = flown.path.filter(center => 130.0 < center.y < 160.0)
   expect 478.0 <= (between.map(center => center.x).max() else 0.0) <= 530.0
   expect comes_back_to(flown, 300.0)
+}
+
+test "a ball that jams between two steep ramps sits there until the fifteen seconds are up" {
+  path = fly(wedge.pieces, :courtyard, Aim { angle: 68, power: 78 }).path
+  expect path.size == 15 * 240
+  expect path[5 * 240..].all(center => center.distance_to(at(414.0, 164.0)) <= 1.0)
 }
 
 test "a gap of 30 is wide enough, and its link opens" {

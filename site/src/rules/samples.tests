@@ -37,6 +37,11 @@ pub const slit = Challenge {
   throw: Throw { aim: Aim { angle: 55, power: 94 } },
 }
 
+// A throw at 68° and 78% jams between these two ramps.
+pub const wedge = Design {
+  pieces: [real(:ramp(390, 200, 450, 10)), real(:ramp(420, 300, 480, 10))],
+}
+
 const arch_prizes = `{"world":"courtyard","form":{"prize":[400,260]}},`
   + `{"world":"reflection","form":{"prize":[600,270]}},`
   + `{"world":"courtyard","form":{"prize":[800,160]}}`
