@@ -128,6 +128,17 @@ test "a key twice on Throw still drops a pebble" {
   expect tally(tab)[2..] == ["1 throw", "0 pebbles"]
 }
 
+test "Space on Go on is no first half, and still drops a pebble under a ball that has won" {
+  tab = helpers.open_workshop()
+  helpers.add_piece(tab, "sun", [400, 260])
+  for button in ["1 pebble", "Try it"] { tab.click(button) }
+  throw(tab, 42, 68)
+  wait(1s)
+  expect tally(tab)[3] == "1 pebble"
+  tab.press_in("Go on", "space")
+  expect tally(tab)[3] == "0 pebbles"
+}
+
 // Closes a dialog or goes on by this key, and checks that a quick second press costs nothing.
 fn expect_second_is_free(tab: BrowserTab, target: Str, key: Str) {
   tab.press_in(target, key)

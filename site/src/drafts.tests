@@ -129,6 +129,17 @@ test "the news waits in a hidden tab, and goes when another courtyard is chosen"
   expect not first.is_visible(news)
 }
 
+test "the news of a deletion outlasts starting over, and not choosing the same courtyard afresh" {
+  set_time_limit(120s)
+  (first, second) = open_two_tabs()
+  second.click("Delete")
+  wait(200ms)
+  first.click("Start over")
+  expect place(first) == "1. The Other Ball" and first.is_visible(news)
+  choose(first, "1. The Other Ball")
+  expect not first.is_visible(news)
+}
+
 test "a courtyard whose record has gone is left, but not one that can't be read or saved" {
   tab = open_game()
   save_arch(tab)

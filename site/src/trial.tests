@@ -57,6 +57,26 @@ test "the path outlasts starting over and a trial with no throw, but not another
   expect shows_path(tab, 528.0, 281.0) == (false, false)
 }
 
+test "a courtyard that's opened straight from another's trial shows none of that one's path" {
+  tab = open_workshop()
+  tab.click("Try it")
+  throw(tab, 42, 68)
+  wait(1500ms)
+  helpers.choose(tab, "2. Empty Air")
+  throw(tab, 30, 45)
+  wait(1s)
+  helpers.choose(tab, "My courtyard")
+  expect shows_path(tab, 528.0, 281.0) == (true, true)
+  expect shows_path(tab, 323.0, 168.0) == (false, false)
+
+  tab.click("Try it")
+  throw(tab, 42, 68)
+  wait(1500ms)
+  tab.click(css(".place"))
+  tab.click("Build a courtyard")
+  expect shows_path(tab, 528.0, 281.0) == (false, false)
+}
+
 test "a trial's advice says what it lacks, or how to earn a link" {
   set_time_limit(120s)
   tab = open_workshop()

@@ -40,6 +40,18 @@ test "a link whose pebble is missing, late or in the wrong place doesn't open" {
   }
 }
 
+test "a link whose pebble has no place doesn't open, though its throw needs no pebble" {
+  one_pebble = arch_text.replace(`"pebbles":0`, `"pebbles":1`)
+  for (tap, opens) in [
+    (`"tick":5,"x":9`, true),
+    (`"tick":5`, false),
+    (`"tick":5,"x":null`, false),
+  ] {
+    link = fragment_of(one_pebble.replace(`"taps":[]`, `"taps":[{` + tap + `}]`))
+    expect (tap, courtyard_in(link) is not none) == (tap, opens)
+  }
+}
+
 test "a link that's cut short, breaks a limit or misses a prize doesn't open" {
   for link in broken_links() { expect is_link(link) and courtyard_in(link) is none }
   for (part, replacement) in [
