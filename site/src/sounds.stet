@@ -1,8 +1,8 @@
 // The sounds, which are all made of a few plain tones.
 import browser
 import storage
+import ./rules/bounce { Hit }
 import ./rules/flight { Event }
-import ./rules/stone { Hit }
 
 // A pentatonic scale, so that any notes that overlap sound well together.
 const scale = [523.25, 587.33, 659.25, 783.99, 880.0, 1046.5]

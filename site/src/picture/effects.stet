@@ -2,9 +2,9 @@
 import browser
 import math { pi, tau }
 import ../rules/ball { ticks_a_second }
+import ../rules/bounce { Hit }
 import ../rules/flight { Event }
 import ../rules/prize { Prize }
-import ../rules/stone { Hit }
 import ../rules/vector { Vector, at }
 import ../rules/world { World }
 import ./pen { Pen, disc, faded, glow, in_world, line, placed, ring, toward }

@@ -13,6 +13,10 @@ const gravity = 560.0
 const least_bounce = 35.0
 const wall_springiness = 0.7
 
+// The ball skips if it meets the water hard enough, and at a slope of no more than this.
+const steepest_skip = 1.15
+const softest_skip = 170.0
+
 pub data Ball { position: Vector, velocity: Vector = Vector {} }
 
 // Whether the whole ball is between the walls, under the roof and out of the water.
@@ -23,6 +27,15 @@ pub fn Ball.is_in_bounds(self) -> Bool {
 pub fn Ball.fall(edit self) {
   @velocity.y -= gravity * tick_seconds
   @position += @velocity * tick_seconds
+}
+
+// The two balls have met at the surface. Returns whether they part again.
+pub fn Ball.skip(edit self) -> Bool {
+  if not (softest_skip <= -@velocity.y <= @velocity.x.abs() * steepest_skip) { return false }
+
+  @position.y = radius
+  @velocity = Vector { x: @velocity.x * 0.88, y: -@velocity.y * 0.8 }
+  true
 }
 
 // Bounces off a surface that faces along `normal`, keeping a share `springiness` of the speed at

@@ -2,12 +2,13 @@
 import random
 import ./aim { Aim }
 import ./ball { Ball, radius }
+import ./bounce { deflect }
 import ./courtyard { Courtyard, Solution, ledge }
 import ./courtyards
 import ./design { Design }
 import ./piece { Form, Piece }
 import ./rehearsal { Rehearsal, rehearse }
-import ./stone { Stone, deflect, gong, pillar, ramp }
+import ./stone { Stone, gong, pillar, ramp }
 import ./vector { Vector, at }
 import ./water { Water }
 import ./world { World }

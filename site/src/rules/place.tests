@@ -2,9 +2,10 @@
 import math { tau }
 import ./aim { Aim }
 import ./ball { Ball, radius, ticks_a_second }
+import ./bounce { deflect }
 import ./courtyard { ledge }
 import ./round { Round }
-import ./stone { Stone, deflect }
+import ./stone { Stone }
 import ./vector { Vector, at }
 import ./water { Water }
 

@@ -1,13 +1,16 @@
 // One go at a courtyard, from the first throw until its last prize is collected.
 import ./aim { Aim, paw }
 import ./ball { Ball, ticks_a_second }
+import ./bounce { is_passing_through }
 import ./courtyard { Courtyard, drip_ticks, ledge }
-import ./flight {
-  Event, Flight, accounts_for, are_fair, drifted, meets_water_at, moved, reports_each_hit,
-}
+import ./flight { Event, Flight }
 import ./prize { Prize, Prizes }
 import ./scores { stars_for }
-import ./stone { Stone, fits_real_stones, has_room, is_passing_through, pinched_by }
+import ./stone { Stone }
+import ./tick_spec {
+  accounts_for, are_fair, drifted, fits_real_stones, has_room, meets_water_at, moved, pinched_by,
+  reports_each_hit,
+}
 import ./water { Splash, Water, is_carried_over, settled }
 import ./world { width }
 

@@ -1,3 +1,7 @@
+import ./stone { pillar, ramp }
+import ./vector { at }
+import ./world { World }
+
 // This ball is three units into the left face of a pillar at 500.
 const arriving = Ball { position: at(470.0, 100.0), velocity: at(100.0, 0.0) }
 const turned = Ball { position: at(467.0, 100.0), velocity: at(-78.0, 0.0) }
