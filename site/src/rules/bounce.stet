@@ -4,7 +4,8 @@ import ./shape { Contact }
 import ./stone { Stone }
 import ./stone_lemmas { stays_clear }
 import ./tick_spec {
-  acts_in_turn, acts_on, deflected, first_met, fits, is_in_plain_sight, pinched_by,
+  acts_in_turn, acts_on, deflected, first_met, is_deep_in_no_solid_stone, is_in_plain_sight,
+  pinched_by,
 }
 import ./vector { Vector }
 import ./water { Water }
@@ -15,7 +16,7 @@ pub const turns_a_tick = 8
 // A bounce can leave the ball this far into a stone, by rounding.
 pub const leftover_depth = 1e-9
 
-// A ball that a tick's bounces leave further than this inside a solid stone has no room there.
+// A ball that a tick's bounces leave further than this inside a solid stone is pinched.
 pub const most_give = 1.0
 
 // A stone turned the ball. `speed` is how hard they met.
@@ -77,7 +78,8 @@ pub fn deflect(edit ball: Ball, stones: [Stone], water: Water) -> List<Hit> {
 
   // It stops early only when the ball is clear.
   claim if result.size < turns_a_tick {
-    pinched_by(ball, stones, water.blurs()) is none and fits(ball, stones, water.blurs())
+    pinched_by(ball, stones, water.blurs()) is none
+      and is_deep_in_no_solid_stone(ball, stones, water.blurs())
   }
 
   // No stone moves the ball without owning up to it.
@@ -108,12 +110,12 @@ pub fn deflect(edit ball: Ball, stones: [Stone], water: Water) -> List<Hit> {
 }
 
 // The solid stone that the ball is more than one unit inside, if there is one.
-pub fn pinch(ball: Ball, stones: [Stone], water: Water) -> Touch? {
+pub fn find_pinch(ball: Ball, stones: [Stone], water: Water) -> Touch? {
   claim identical(result, pinched_by(ball, stones, water.blurs()))
   claim if result is some(touch) {
     touch.stone.world == :courtyard or water.is_calm(touch.contact.point.x)
   } else {
-    fits(ball, stones, water.blurs())
+    is_deep_in_no_solid_stone(ball, stones, water.blurs())
   }
 
   nearest = try nearest_touch(ball, stones, water)

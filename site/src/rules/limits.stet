@@ -34,13 +34,13 @@ pub spec fn keeps_limits(name: Str, pieces: [Piece], pebbles: Int) -> Bool {
     and 0 <= pebbles <= 2
     and pieces.count(piece => not piece.is_prize()) <= 12
     and pieces.count(piece => piece.is_prize()) <= 8
-    and every piece in pieces { fits(piece.form) }
+    and every piece in pieces { keeps_its_own_limits(piece.form) }
     and every i, piece in pieces {
       every earlier in pieces[..i] { are_apart(earlier, piece) }
     }
 }
 
-spec fn fits(form: Form) -> Bool {
+spec fn keeps_its_own_limits(form: Form) -> Bool {
   every number in form.numbers() { number % 10 == 0 } and match form {
     :pillar(x, bottom, top) =>
       260 <= x - 20 and x + 20 <= 1200 and 0 <= bottom and top <= 380 and top - bottom >= 40
@@ -89,7 +89,7 @@ pub fn flaw_in(name: Str, pieces: [Piece], pebbles: Int) -> Flaw? {
 }
 
 fn flaw_in_form(form: Form) -> Flaw? {
-  claim (result is none) == fits(form)
+  claim (result is none) == keeps_its_own_limits(form)
 
   if form.numbers().any(number => number % grid != 0) { return :off_the_grid }
   match form {

@@ -8,8 +8,8 @@ import ./prize { Prize, Prizes }
 import ./scores { stars_for }
 import ./stone { Stone }
 import ./tick_spec {
-  accounts_for, are_fair, drifted, fits_real_stones, has_room, meets_water_at, moved, pinched_by,
-  reports_each_hit,
+  accounts_for, are_fair, drifted, is_deep_in_no_real_stone, is_deep_only_under_a_blur,
+  meets_water_at, moved, pinched_by, reports_each_hit,
 }
 import ./water { Splash, Water, is_carried_over, settled }
 import ./world { width }
@@ -163,8 +163,8 @@ pub fn Round.tick(edit self) -> List<Event> {
   claim are_fair(result, @water)
 
   // Neither the ball's moving nor the water's settling leaves it deep in a solid stone.
-  claim if (old self).is_flying() and fits_real_stones(start, stones) {
-    has_room(@ball(), stones, @water)
+  claim if (old self).is_flying() and is_deep_in_no_real_stone(start, stones) {
+    is_deep_only_under_a_blur(@ball(), stones, @water)
   }
 
   // No blur comes from nowhere, and no splash lasts for ever.

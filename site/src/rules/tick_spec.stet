@@ -38,7 +38,7 @@ pub spec fn moved(ball: Ball, stones: [Stone], blurs: [Band]) -> Ball {
   next
 }
 
-// The solid stone that leaves no room for a ball that's here, if there is one.
+// The solid stone that a ball that's here is more than one unit inside, if there is one.
 pub spec fn pinched_by(ball: Ball, stones: [Stone], blurs: [Band]) -> Touch? {
   touch = try first_met(ball, stones, blurs)
   if touch.contact.depth <= most_give { none } else { touch }
@@ -96,22 +96,22 @@ pub spec fn is_deep_in(stone: Stone, ball: Ball) -> Bool {
   stone.shape.contact(ball.position, radius) is some(contact) and contact.depth > 1.0
 }
 
-// Whether the ball is no more than one unit inside any stone that's solid.
-pub spec fn fits(ball: Ball, stones: [Stone], blurs: [Band]) -> Bool {
+pub spec fn is_deep_in_no_solid_stone(ball: Ball, stones: [Stone], blurs: [Band]) -> Bool {
   every stone in stones {
     not (is_deep_in(stone, ball) and acts_on(stone, ball, blurs))
   }
 }
 
-// The same for just the real stones, so it doesn't depend on the water.
-pub spec fn fits_real_stones(ball: Ball, stones: [Stone]) -> Bool {
+// Unlike being solid, being real doesn't depend on the water.
+pub spec fn is_deep_in_no_real_stone(ball: Ball, stones: [Stone]) -> Bool {
   every stone in stones { not (is_deep_in(stone, ball) and stone.world == :courtyard) }
 }
 
-// Whether the ball fits, or is deep only in reflected stones, with a blur across its whole width.
-pub spec fn has_room(ball: Ball, stones: [Stone], water: Water) -> Bool {
-  fits_real_stones(ball, stones)
-    and (fits(ball, stones, water.blurs()) or water.is_blurred_across(ball.position.x))
+// The ball may be deep in a reflected stone that's solid, if it has a blur across its whole width.
+pub spec fn is_deep_only_under_a_blur(ball: Ball, stones: [Stone], water: Water) -> Bool {
+  is_deep_in_no_real_stone(ball, stones)
+    and (is_deep_in_no_solid_stone(ball, stones, water.blurs())
+      or water.is_blurred_across(ball.position.x))
 }
 
 // --- What the tick reports.

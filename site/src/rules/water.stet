@@ -13,9 +13,9 @@ pub const splash_ticks = ticks_a_second * 9 / 4
 const spreading_ticks = ticks_a_second / 6
 const settling_ticks = ticks_a_second * 3 / 4
 
-// A wake is wider than the ball by more than it can move in a tick.
-const wake_reach = 34.0
-const wake_ticks = ticks_a_second / 5
+// The narrow blur is wider than the ball by more than it can move in a tick.
+const narrow_reach = 34.0
+const narrow_ticks = ticks_a_second / 5
 
 pub data Band { left: F64, right: F64 }
 
@@ -30,22 +30,22 @@ pub fn Splash.band(self) -> Band {
   band_around(@x, splash_reach * min(1.0, min(spread, unsettled)))
 }
 
-// The narrow blur that follows a ball for as long as it's inside a reflected stone.
-data Wake { x: F64, ticks_left: Int }
+// README.md's "narrow blur". It follows a ball for as long as that's inside a reflected stone.
+data NarrowBlur { x: F64, ticks_left: Int }
 
-fn Wake.band(self) -> Band {
-  band_around(@x, wake_reach * F64(@ticks_left) / F64(wake_ticks))
+fn NarrowBlur.band(self) -> Band {
+  band_around(@x, narrow_reach * F64(@ticks_left) / F64(narrow_ticks))
 }
 
 fn band_around(x: F64, reach: F64) -> Band { Band { left: x - reach, right: x + reach } }
 
-pub type Water { pub readonly splashes: List<Splash> = [], wake: Wake? = none }
+pub type Water { pub readonly splashes: List<Splash> = [], narrow_blur: NarrowBlur? = none }
 
 pub fn Water.new() -> Water { Water {} }
 
 pub fn Water.blurs(self) -> List<Band> {
   var bands = @splashes.map(splash => splash.band())
-  if @wake is some(wake) { bands.push(wake.band()) }
+  if @narrow_blur is some(blur) { bands.push(blur.band()) }
   bands
 }
 
@@ -64,10 +64,10 @@ pub spec fn Water.is_blurred_across(self, x: F64) -> Bool {
   }
 }
 
-pub fn Water.stir(edit self, x: F64) {
+pub fn Water.blur_narrowly(edit self, x: F64) {
   claim if 0.0 <= x <= width { @is_blurred_across(x) }
 
-  @wake = Wake { x, ticks_left: wake_ticks }
+  @narrow_blur = NarrowBlur { x, ticks_left: narrow_ticks }
 }
 
 // Whether this splash was in the pool a tick ago, and is a tick older. Since an Age has a limit, a
@@ -91,9 +91,9 @@ pub fn Water.settle(edit self) {
 
   @splashes =
     @splashes.filter_map(splash => Splash { x: splash.x, age: try Age.of(splash.age + 1) })
-  if @wake is some(wake) {
-    @wake = if wake.ticks_left > 1 {
-      Wake { ..wake, ticks_left: wake.ticks_left - 1 }
+  if @narrow_blur is some(blur) {
+    @narrow_blur = if blur.ticks_left > 1 {
+      NarrowBlur { ..blur, ticks_left: blur.ticks_left - 1 }
     } else {
       none
     }

@@ -32,15 +32,15 @@ test "the water stays calm between two splashes, which each keep their own time"
   expect [200.0, 550.0, 900.0].map(x => water.is_calm(x)) == [true, true, false]
 }
 
-test "a wake is narrow, and closes soon after the ball has gone" {
+test "the narrow blur reaches 34 to each side, and closes soon after the ball has gone" {
   var water = Water()
-  water.stir(300.0)
+  water.blur_narrowly(300.0)
   expect water.blurs() == [Band { left: 266.0, right: 334.0 }]
   wait(edit water, 200)
   expect water.blurs().is_empty()
 }
 
-type Disturbance = splash(u8) | stir(u8) | pause(u8)
+type Disturbance = splash(u8) | blur_narrowly(u8) | pause(u8)
 
 test "whatever disturbed it, the pool is calm within two and a quarter seconds" (
   disturbances: List<Disturbance>,
@@ -49,7 +49,7 @@ test "whatever disturbed it, the pool is calm within two and a quarter seconds" 
   for disturbance in disturbances {
     match disturbance {
       :splash(x) => water.splash(F64(x) * 4.0)
-      :stir(x) => water.stir(F64(x) * 4.0)
+      :blur_narrowly(x) => water.blur_narrowly(F64(x) * 4.0)
       :pause(milliseconds) => wait(edit water, milliseconds)
     }
   }

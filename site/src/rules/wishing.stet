@@ -57,7 +57,7 @@ fn furnish(bare: Courtyard, aim: Aim) -> Courtyard? {
   var prizes = List<Prize>()
   for i, percent in [22, 46, 68, 88] {
     place = path[min(path.size, longest_path) * percent / 100]
-    if not has_room(place, bare.stones, prizes) { return none }
+    if not can_hang_prize_at(place, bare.stones, prizes) { return none }
     world = if i % 2 == 0 { World.courtyard } else { World.reflection }
     prizes.push(Prize {
       world,
@@ -70,7 +70,7 @@ fn furnish(bare: Courtyard, aim: Aim) -> Courtyard? {
   if is_good_puzzle(courtyard) { courtyard } else { none }
 }
 
-fn has_room(place: Vector, stones: [Stone], prizes: [Prize]) -> Bool {
+fn can_hang_prize_at(place: Vector, stones: [Stone], prizes: [Prize]) -> Bool {
   280.0 <= place.x <= 1160.0
     and 36.0 <= place.y <= height - 36.0
     and stones.all(stone => stone.shape.contact(place, 26.0) is none)
