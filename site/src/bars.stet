@@ -54,7 +54,7 @@ view Tally() {
     <li class="moons"><Icon name={icons.moon}/><PrizeCount world={:reflection} noun="moons"/></li>
     <li>{game.round.throws.with_noun("throw")}</li>
     if game.round.courtyard.pebbles_a_throw > 0 {
-      <li>{game.round.pebbles.with_noun("pebble")}</li>
+      <li>{game.round.pebbles_left.with_noun("pebble")}</li>
     }
   </ul>
 }
@@ -74,9 +74,9 @@ live advice = if game.hint is some(hint) {
 }
 
 fn hint_words(courtyard: Courtyard, hint: Rehearsal) -> Text {
-  if not hint.taps.is_empty() {
+  if hint.taps.any(tap => tap.x is not none) {
     "The ribbon shows the way. A gray mark on it is the moment to drop a pebble, and its ring on the water is the place to tap."
-  } else if not hint.pebbles.is_empty() {
+  } else if not hint.taps.is_empty() {
     "The ribbon shows the way. Drop a pebble under the ball as it passes each gray mark."
   } else if not courtyard.spouts.is_empty() {
     "The ribbon shows the way. Throw just as a drip lands."

@@ -144,10 +144,11 @@ test "every frame of each courtyard's winning throw shows what the rules say" {
   var twin = Twin(each(1..=12))
   solution = twin.round.courtyard.solution
   while twin.round.ticks < solution.delay { watch_frame(edit twin) }
-  twin.throw(solution.aim)
+  twin.throw(solution.throw.aim)
   thrown_at = twin.round.ticks
-  for tick in solution.pebbles {
-    while twin.round.ticks - thrown_at < tick - 8 { watch_frame(edit twin) }
+  for tap in solution.throw.taps {
+    expect tap.x is none
+    while twin.round.ticks - thrown_at < tap.tick - 8 { watch_frame(edit twin) }
     twin.drop_pebble_under_ball()
   }
 

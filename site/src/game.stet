@@ -8,13 +8,13 @@ import ./picture/effects { Effect }
 import ./progress
 import ./rules/aim { Aim }
 import ./rules/ball { ticks_a_second }
-import ./rules/courtyard { Tap }
 import ./rules/flight { Event }
 import ./rules/link { Challenge }
 import ./rules/place { Place }
 import ./rules/rehearsal { Rehearsal, rehearse }
 import ./rules/round { Round }
 import ./rules/scores { Throws }
+import ./rules/throw { Tap }
 import ./rules/vector { Vector }
 import ./sounds
 import ./trial
@@ -41,7 +41,7 @@ tested claim (@hint is not none) == @round.is_hinted
 
 pub live is_building = @place is :workshop(_)
 pub live is_trial = @place is :trial(_)
-pub live can_drop_pebble = @round.is_flying() and @round.pebbles > 0
+pub live can_drop_pebble = @round.is_flying() and @round.pebbles_left > 0
 
 // Where the game opens, unless a link says otherwise.
 pub fn usual_place() -> Place { :listed(progress.first_uncleared else 0) }
@@ -117,12 +117,13 @@ pub fn ask_for_hint() {
   spec solution = (old @round).courtyard.solution
   claim if old @place is :trial(_) { identical(@round, old @round) }
   claim if old @place is not :trial(_) and not (old @round).is_won() {
-    aiming.aim == solution.aim and identical(@hint, some(rehearse(@round.courtyard, solution)))
+    aiming.aim == solution.throw.aim
+      and identical(@hint, some(rehearse(@round.courtyard, solution)))
   }
 
   if @round.is_won() or @is_trial { return }
   @round.take_hint()
-  aiming.set(@round.courtyard.solution.aim)
+  aiming.set(@round.courtyard.solution.throw.aim)
   @hint = rehearse(@round.courtyard, @round.courtyard.solution)
 }
 

@@ -178,7 +178,7 @@ test "a wish keeps its hint on starting over, and the next wish has none" {
 
   press_each(tab, "h r")
   wait(200ms)
-  aim = "{wish.solution.aim.angle}° {wish.solution.aim.power}%"
+  aim = "{wish.solution.throw.aim.angle}° {wish.solution.throw.aim.power}%"
   expect place(tab) == title and shown(tab) == Shown { ..hinted, aim }
   ribbon = color_at(tab, point.x, point.y)
   expect ribbon.r < bare.r - 30

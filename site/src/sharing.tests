@@ -138,9 +138,9 @@ test "a link holds when and where the pebble was dropped, and a flipped pillar l
 
   // Seven frames of 13 ticks, give or take one, have passed at the slow tempo.
   courtyard = courtyard_in(copy_link(tab)[2..]) else panic("the link should open")
-  [tap] = courtyard.solution.taps else panic("there was one pebble")
-  expect (courtyard.solution.aim.angle, courtyard.solution.aim.power) == (40, 76)
-  expect tap.x.is_near(700.0, 1.0) and 78 <= tap.tick <= 104
+  [tap] = courtyard.solution.throw.taps else panic("there was one pebble")
+  expect (courtyard.solution.throw.aim.angle, courtyard.solution.throw.aim.power) == (40, 76)
+  expect tap.x?.is_near(700.0, 1.0) == true and 78 <= tap.tick <= 104
 
   go_back(tab)
   tab.click("Flip")
@@ -162,9 +162,9 @@ test "a link holds two pebbles from a throw's first tick in order, and its hint 
 
   link = copy_link(tab)
   courtyard = courtyard_in(link[2..]) else panic("the link should open")
-  [first, second] = courtyard.solution.taps else panic("there were two pebbles")
-  expect first.tick == 0 and first.x.is_near(196.0, 1.0)
-  expect second.tick == 0 and second.x.is_near(1000.0, 1.0)
+  [first, second] = courtyard.solution.throw.taps else panic("there were two pebbles")
+  expect first.tick == 0 and first.x?.is_near(196.0, 1.0) == true
+  expect second.tick == 0 and second.x?.is_near(1000.0, 1.0) == true
 
   tab.visit(link)
   tab.press("h")

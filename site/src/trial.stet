@@ -1,7 +1,6 @@
 // The latest throw that was tried in the courtyard that's being built. It outlasts its round.
 import ./rules/aim { Aim }
-import ./rules/courtyard { Tap }
-import ./rules/link { Throw }
+import ./rules/throw { Tap, Throw }
 import ./rules/vector { Vector }
 
 pub var throw = Throw {}

@@ -60,7 +60,7 @@ pub fn Twin.drop_pebble(edit self, x: F64) {
 
 pub fn Twin.next_frame(edit self) {
   wait(frame_time)
-  is_slowed = @round.is_flying() and @round.pebbles > 0
+  is_slowed = @round.is_flying() and @round.pebbles_left > 0
   @ticks_due += ticks_a_frame * (if is_slowed { pebble_tempo } else { 1.0 })
   while @ticks_due >= 1.0 {
     for event in @round.tick() { @history.push((@round.ticks, event)) }

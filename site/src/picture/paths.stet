@@ -40,7 +40,9 @@ pub fn draw_tried_path(pen: Pen, world: World, path: [Vector], pixel: F64) {
 // place of its own, a dotted line leads to a ring on the water there.
 pub fn draw_hint(pen: Pen, world: World, hint: Rehearsal) {
   stroke_along(pen, hint.path, 12.0, if world == :courtyard { "#14788c55" } else { "#f6c96444" })
-  for (moment, x) in hint.taps {
+  for tap in hint.taps {
+    x = tap.x else continue
+    moment = hint.path[tap.tick]
     isolated(pen, () => {
       pen.set_line_dash([1, 9])
       line(pen, moment, at(x, 0.0), 4.0, if world == :courtyard { "#4b5563" } else { "#d1d5db" })
@@ -50,9 +52,9 @@ pub fn draw_hint(pen: Pen, world: World, hint: Rehearsal) {
     ring(pen, at(x, 0.0), 13.0, 8.0, "#6b7280")
   }
 
-  for place in hint.pebbles {
-    oval(pen, place, 15.0, 11.0, "#ffffff")
-    oval(pen, place, 12.0, 8.0, "#6b7280")
+  for tap in hint.taps {
+    oval(pen, hint.path[tap.tick], 15.0, 11.0, "#ffffff")
+    oval(pen, hint.path[tap.tick], 12.0, 8.0, "#6b7280")
   }
 }
 

@@ -1,26 +1,20 @@
 // What a level is made of.
-import json { Json }
 import ./aim { Aim }
 import ./ball { ticks_a_second }
 import ./prize { Prize }
 import ./stone { Stone }
+import ./throw { Tap, Throw }
 import ./vector { at }
-import ./world { World, width }
+import ./world { World }
 
 // A spout in the roof lets fall a drop, which lands this often.
 pub const drip_ticks = 4 * ticks_a_second
 
-// A pebble that's dropped at this tick of a flight, and at this distance from the left.
-pub data Tap { tick: Size, x: F64 } where 0.0 <= x <= width
-pub Tap is Json
+// One throw that collects every prize. It's made `delay` ticks into the round.
+pub data Solution { throw: Throw = Throw {}, delay: Int = 0 }
 
-// One throw that collects every prize. It's made `delay` ticks into the round. A pebble is dropped
-// under the ball at each tick of its flight that's in `pebbles`, and another for each of `taps`.
-pub data Solution {
-  aim: Aim = Aim {},
-  delay: Int = 0,
-  pebbles: List<Int> = [],
-  taps: List<Tap> = [],
+pub fn Solution.new(aim: Aim, take taps: List<Tap> = [], delay: Int = 0) -> Solution {
+  Solution { throw: Throw { aim, taps }, delay }
 }
 
 pub data Courtyard {

@@ -3,6 +3,7 @@ import ./aim { Aim }
 import ./courtyard { Courtyard, Solution, drip_ticks }
 import ./prize { moon, sun }
 import ./stone { gong, pillar, ramp }
+import ./throw { Tap }
 import ./vector { at }
 
 pub const all: List<Courtyard> = [
@@ -25,7 +26,7 @@ const the_other_ball = Courtyard {
   lesson: "Drag out from the ball and let go. Your ball takes suns, and its reflection takes moons.",
   stones: [],
   prizes: [sun(400, 262), moon(600, 272), sun(800, 164)],
-  solution: Solution { aim: Aim { angle: 42, power: 68 } },
+  solution: Solution(Aim { angle: 42, power: 68 }),
 }
 
 const empty_air = Courtyard {
@@ -33,7 +34,7 @@ const empty_air = Courtyard {
   lesson: "That pillar is only in the water. But whatever turns one ball turns them both.",
   stones: [pillar(:reflection, 720.0, 0.0, 340.0)],
   prizes: [sun(420, 275), moon(640, 304), sun(505, 180), moon(420, 82)],
-  solution: Solution { aim: Aim { angle: 42, power: 74 } },
+  solution: Solution(Aim { angle: 42, power: 74 }),
 }
 
 const two_gates = Courtyard {
@@ -45,7 +46,7 @@ const two_gates = Courtyard {
     pillar(:courtyard, 1100.0, 0.0, 200.0),
   ],
   prizes: [sun(480, 264), moon(650, 274), moon(800, 220), sun(1000, 130)],
-  solution: Solution { aim: Aim { angle: 32, power: 79 } },
+  solution: Solution(Aim { angle: 32, power: 79 }),
 }
 
 const the_missing_stair = Courtyard {
@@ -57,7 +58,7 @@ const the_missing_stair = Courtyard {
     pillar(:reflection, 1080.0, 0.0, 300.0),
   ],
   prizes: [sun(410, 302), sun(650, 232), moon(990, 196), moon(700, 98)],
-  solution: Solution { aim: Aim { angle: 55, power: 60 } },
+  solution: Solution(Aim { angle: 55, power: 60 }),
 }
 
 const ducks_and_drakes = Courtyard {
@@ -65,7 +66,7 @@ const ducks_and_drakes = Courtyard {
   lesson: "Throw low to skip the ball. Its splash blurs the water, and a blurred pillar stops nothing.",
   stones: [pillar(:reflection, 580.0, 0.0, 380.0)],
   prizes: [sun(340, 72), moon(720, 112), sun(880, 122), moon(1040, 88)],
-  solution: Solution { aim: Aim { angle: -20, power: 82 } },
+  solution: Solution(Aim { angle: -20, power: 82 }),
 }
 
 const the_honest_pillar = Courtyard {
@@ -76,7 +77,7 @@ const the_honest_pillar = Courtyard {
     pillar(:reflection, 1000.0, 0.0, 300.0), pillar(:courtyard, 600.0, 200.0, 380.0),
   ],
   prizes: [moon(790, 120), sun(930, 112), moon(740, 34), sun(480, 84)],
-  solution: Solution { aim: Aim { angle: -20, power: 85 } },
+  solution: Solution(Aim { angle: -20, power: 85 }),
 }
 
 const three_gongs = Courtyard {
@@ -88,7 +89,7 @@ const three_gongs = Courtyard {
     gong(:reflection, at(1090.0, 280.0), 46.0),
   ],
   prizes: [moon(390, 266), sun(560, 168), moon(700, 240), sun(890, 172)],
-  solution: Solution { aim: Aim { angle: 55, power: 53 } },
+  solution: Solution(Aim { angle: 55, power: 53 }),
 }
 
 const the_pebble = Courtyard {
@@ -97,7 +98,7 @@ const the_pebble = Courtyard {
   stones: [pillar(:reflection, 620.0, 0.0, 380.0), pillar(:courtyard, 620.0, 0.0, 130.0)],
   prizes: [sun(430, 270), moon(740, 286), sun(930, 197), moon(1075, 80)],
   pebbles_a_throw: 1,
-  solution: Solution { aim: Aim { angle: 40, power: 76 }, pebbles: [135] },
+  solution: Solution(Aim { angle: 40, power: 76 }, taps: [Tap { tick: 135 }]),
 }
 
 const trapdoor = Courtyard {
@@ -110,7 +111,7 @@ const trapdoor = Courtyard {
   ],
   prizes: [sun(360, 282), sun(620, 222), moon(800, 218), moon(990, 105)],
   pebbles_a_throw: 1,
-  solution: Solution { aim: Aim { angle: 62, power: 52 }, pebbles: [650] },
+  solution: Solution(Aim { angle: 62, power: 52 }, taps: [Tap { tick: 650 }]),
 }
 
 const the_leaking_roof = Courtyard {
@@ -122,7 +123,7 @@ const the_leaking_roof = Courtyard {
   ],
   prizes: [sun(440, 262), moon(700, 280), sun(900, 204), moon(980, 150)],
   spouts: [700.0],
-  solution: Solution { aim: Aim { angle: 38, power: 76 }, delay: drip_ticks + 40 },
+  solution: Solution(Aim { angle: 38, power: 76 }, delay: drip_ticks + 40),
 }
 
 const the_moon_cage = Courtyard {
@@ -136,7 +137,7 @@ const the_moon_cage = Courtyard {
   ],
   prizes: [sun(420, 228), moon(710, 260), moon(930, 208), moon(740, 156)],
   pebbles_a_throw: 1,
-  solution: Solution { aim: Aim { angle: 30, power: 85 }, pebbles: [105] },
+  solution: Solution(Aim { angle: 30, power: 85 }, taps: [Tap { tick: 105 }]),
 }
 
 const the_bottom_of_the_well = Courtyard {
@@ -152,5 +153,5 @@ const the_bottom_of_the_well = Courtyard {
   ],
   prizes: [sun(560, 312), moon(800, 278), sun(1040, 240), moon(820, 128), sun(690, 84)],
   pebbles_a_throw: 2,
-  solution: Solution { aim: Aim { angle: 42, power: 76 }, pebbles: [55, 510] },
+  solution: Solution(Aim { angle: 42, power: 76 }, taps: [Tap { tick: 55 }, Tap { tick: 510 }]),
 }

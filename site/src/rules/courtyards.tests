@@ -14,11 +14,8 @@ test "one throw clears each courtyard" {
 test "a solution's pebbles may each be a twelfth of a second early or late" {
   for courtyard in all {
     for error in [-20, 20] {
-      sloppy = Solution {
-        ..courtyard.solution,
-        pebbles: courtyard.solution.pebbles.map(tick => tick + error),
-      }
-
+      var sloppy = copy courtyard.solution
+      for edit tap in sloppy.throw.taps { tap.tick += error }
       expect (courtyard.name, rehearse(courtyard, sloppy).is_won) == (courtyard.name, true)
     }
   }
@@ -26,7 +23,7 @@ test "a solution's pebbles may each be a twelfth of a second early or late" {
 
 test "a solution fails without its pebbles, or without waiting for the drip" {
   for courtyard in all.filter(it => it.pebbles_a_throw > 0 or not it.spouts.is_empty()) {
-    expect not rehearse(courtyard, Solution { aim: courtyard.solution.aim }).is_won
+    expect not rehearse(courtyard, Solution(courtyard.solution.throw.aim)).is_won
   }
 }
 

@@ -14,7 +14,7 @@ import ./water { Water }
 import ./world { World }
 
 fn fly(stones: [Stone], aim: Aim) -> Rehearsal {
-  rehearse(Courtyard { name: "Test", lesson: "", stones, prizes: [] }, Solution { aim })
+  rehearse(Courtyard { name: "Test", lesson: "", stones, prizes: [] }, Solution(aim))
 }
 
 fn sinking_place(stones: [Stone], angle: Int, power: Int) -> F64 {

@@ -1,19 +1,18 @@
 // A built courtyard and its maker's winning throw, as the part of an address that follows the `#`.
 import codec
 import json { Json }
-import ./aim { Aim }
-import ./courtyard { Courtyard, Solution, Tap }
+import ./courtyard { Courtyard, Solution }
 import ./design { Design }
 import ./rehearsal { rehearse }
+import ./throw { Throw }
 
 const prefix = "courtyard="
 
-// A throw as a player made it, at the start of a round.
-pub data Throw { aim: Aim = Aim {}, taps: List<Tap> = [] }
-pub Throw is Json
+// Links that people have sent can't be called back, so this is a saved type. Its throw is made at
+// the start of a round, and each of its pebbles has a place.
+pub data Challenge { design: Design, throw: Throw }
+  where throw.taps.size <= design.pebbles and throw.taps.all(tap => tap.x is not none)
 
-// Links that people have sent can't be called back, so this is a saved type.
-pub data Challenge { design: Design, throw: Throw } where throw.taps.size <= design.pebbles
 pub Challenge is Json { is_saved = true }
 
 // A courtyard that's cleared by the throw that its hint shows.
@@ -24,7 +23,7 @@ pub fn Challenge.courtyard(self) -> Clearable? {
   Clearable.of(Courtyard {
     ..@design.courtyard(),
     lesson: "Someone built this one. One throw can clear it.",
-    solution: Solution { aim: @throw.aim, taps: @throw.taps },
+    solution: Solution { throw: @throw },
   })
 }
 

@@ -1,11 +1,14 @@
+import ./aim { Aim }
 import ./prize { moon, sun }
 import ./samples { altered, arch, arch_text, broken_links, fragment_of, reflected, wall }
+import ./throw { Tap }
+import ./vector { at }
 
 test "a link that's written by hand opens, so the links that people already have will too" {
   courtyard = courtyard_in(fragment_of(arch_text)) else panic("it should open")
   expect courtyard.name == "My courtyard" and courtyard.stones == []
   expect courtyard.prizes == [sun(400, 260), moon(600, 270), sun(800, 160)]
-  expect courtyard.solution == Solution { aim: Aim { angle: 42, power: 68 } }
+  expect courtyard.solution == Solution(Aim { angle: 42, power: 68 })
 }
 
 test "a link keeps any name exactly" (name: Text) {
@@ -17,10 +20,10 @@ test "a link keeps a pebble's moment and its exact place" {
   tap = Tap { tick: 100, x: 700.0 + 1.0 / 3.0 }
   link = Challenge { ..wall, throw: Throw { ..wall.throw, taps: [tap] } }.fragment()
   courtyard = courtyard_in(link) else panic("it should open")
-  expect courtyard.solution.taps == [tap] and courtyard.pebbles_a_throw == 1
+  expect courtyard.solution.throw.taps == [tap] and courtyard.pebbles_a_throw == 1
 
   hint = rehearse(courtyard, courtyard.solution)
-  expect hint.pebbles == [hint.path[100]] and hint.taps == [(hint.path[100], tap.x)]
+  expect hint.taps == [tap] and hint.path[tap.tick].distance_to(at(414.0, 266.0)) < 1.0
 }
 
 test "two pebbles can be dropped in one tick" {

@@ -3,19 +3,20 @@ import random
 import ./aim { Aim }
 import ./courtyard { Solution }
 import ./design { Design }
-import ./link { Challenge, Throw, courtyard_in }
+import ./link { Challenge, courtyard_in }
 import ./piece { Form, Piece, ramp_between }
 import ./rehearsal { Rehearsal, rehearse }
 import ./round { Round }
 import ./samples { real, slit, wedge }
 import ./shape { Shape }
+import ./throw { Throw }
 import ./vector { Vector, at }
 import ./world { World }
 
 // Throws among these pieces, with all of their stones in this world.
 fn fly(pieces: [Piece], world: World, aim: Aim) -> Rehearsal {
   placed = pieces.map(piece => if piece.is_prize() { piece } else { Piece { ..piece, world } })
-  rehearse(Design { pieces: placed }.courtyard(), Solution { aim })
+  rehearse(Design { pieces: placed }.courtyard(), Solution(aim))
 }
 
 test "a ball doesn't get through a slit that's 10 wide, in either world" {

@@ -4,33 +4,27 @@ import ./ball { ticks_a_second }
 import ./courtyard { Courtyard, Solution }
 import ./flight { Event }
 import ./round { Round }
+import ./throw { Tap }
 import ./vector { Vector }
 
-// `path` has the ball's position at each tick, and `pebbles` has where it was as each was dropped.
-// `taps` has that position again for each pebble that has a place of its own, and then that place.
+// `path` has the ball's position at each tick, and `taps` has those that did drop a pebble.
 pub data Rehearsal {
   path: List<Vector> = [],
-  pebbles: List<Vector> = [],
-  taps: List<(Vector, F64)> = [],
+  taps: List<Tap> = [],
   events: List<Event> = [],
   is_won: Bool = false,
 }
 
 // Plays a throw in a fresh round, until it's over or has collected everything.
-pub fn rehearse(courtyard: Courtyard, throw: Solution) -> Rehearsal {
+pub fn rehearse(courtyard: Courtyard, solution: Solution) -> Rehearsal {
   var round = Round(courtyard), rehearsal = Rehearsal {}
-  for _ in 0..throw.delay { _ = round.tick() }
-  _ = round.throw(throw.aim)
+  for _ in 0..solution.delay { _ = round.tick() }
+  _ = round.throw(solution.throw.aim)
   while round.is_flying() and not round.is_won() {
     position = round.ball().position
-    if throw.pebbles.has(rehearsal.path.size) and round.drop_pebble(position.x) {
-      rehearsal.pebbles.push(position)
-    }
-
-    for tap in throw.taps {
-      if tap.tick == rehearsal.path.size and round.drop_pebble(tap.x) {
-        rehearsal.pebbles.push(position)
-        rehearsal.taps.push((position, tap.x))
+    for tap in solution.throw.taps {
+      if tap.tick == rehearsal.path.size and round.drop_pebble(tap.x else position.x) {
+        rehearsal.taps.push(tap)
       }
     }
 

@@ -3,7 +3,7 @@ import ./courtyards
 test "a glimpse is the start of the path that the throw takes" (aim: Aim) {
   courtyard = courtyards.all[3]
   glimpsed = glimpse(Round(courtyard), aim)
-  whole = rehearse(courtyard, Solution { aim }).path
+  whole = rehearse(courtyard, Solution(aim)).path
   expect glimpsed.size > 0 and glimpsed == whole[..glimpsed.size]
 }
 

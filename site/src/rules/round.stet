@@ -26,7 +26,7 @@ pub type Round {
   pub readonly phase: Phase = :ready,
   pub readonly throws: Int = 0,
   pub readonly is_hinted: Bool = false,
-  pub readonly pebbles: Size,
+  pub readonly pebbles_left: Size,
   pub readonly ticks: Int = 0,
   solids: List<Stone>,
 }
@@ -50,7 +50,7 @@ pub fn Round.new(courtyard: Courtyard) -> Round {
   Round {
     courtyard,
     prizes: Prizes(courtyard.prizes),
-    pebbles: courtyard.pebbles_a_throw,
+    pebbles_left: courtyard.pebbles_a_throw,
     solids: courtyard.stones + [ledge(:courtyard)],
   }
 }
@@ -129,17 +129,17 @@ pub fn Round.call_back(edit self) {
 
 // Splashes the water at `x`, if the ball is flying and this throw has a pebble left.
 pub fn Round.drop_pebble(edit self, x: F64) -> Bool {
-  claim result == ((old self).is_flying() and old @pebbles > 0)
-  claim if result { @pebbles == old @pebbles - 1 } else { identical(self, old self) }
+  claim result == ((old self).is_flying() and old @pebbles_left > 0)
+  claim if result { @pebbles_left == old @pebbles_left - 1 } else { identical(self, old self) }
   claim if result and 0.0 <= x <= width { not @water.is_calm(x) }
   claim if result {
     identical(@water.splashes, old @water.splashes + [Splash { x }])
   }
 
-  claim identical(self, Round { ..old self, pebbles: @pebbles, water: @water })
+  claim identical(self, Round { ..old self, pebbles_left: @pebbles_left, water: @water })
 
-  if not @is_flying() or @pebbles == 0 { return false }
-  @pebbles -= 1
+  if not @is_flying() or @pebbles_left == 0 { return false }
+  @pebbles_left -= 1
   @water.splash(x)
   true
 }
@@ -212,7 +212,7 @@ pub fn Round.tick(edit self) -> List<Event> {
     :returning(flight, ticks_left) if ticks_left > 1 => @phase = :returning(flight, ticks_left - 1)
     :returning(_, _) => {
       @phase = :ready
-      @pebbles = @courtyard.pebbles_a_throw
+      @pebbles_left = @courtyard.pebbles_a_throw
     }
   }
 

@@ -1,10 +1,10 @@
 // Built courtyards for tests, and links that are written by hand.
 import codec
 import ./aim { Aim }
-import ./courtyard { Tap }
 import ./design { Design }
-import ./link { Challenge, Throw }
+import ./link { Challenge }
 import ./piece { Form, Piece }
+import ./throw { Tap, Throw }
 
 pub fn real(form: Form) -> Piece { Piece { world: :courtyard, form } }
 pub fn reflected(form: Form) -> Piece { Piece { world: :reflection, form } }

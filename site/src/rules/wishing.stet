@@ -53,7 +53,7 @@ fn scatter_stones(edit dice: Rng) -> List<Stone> {
 
 // Hangs prizes along this throw, if that makes a good puzzle.
 fn furnish(bare: Courtyard, aim: Aim) -> Courtyard? {
-  path = rehearse(bare, Solution { aim }).path
+  path = rehearse(bare, Solution(aim)).path
   var prizes = List<Prize>()
   for i, percent in [22, 46, 68, 88] {
     place = path[min(path.size, longest_path) * percent / 100]
@@ -66,7 +66,7 @@ fn furnish(bare: Courtyard, aim: Aim) -> Courtyard? {
     })
   }
 
-  courtyard = Courtyard { ..bare, prizes, solution: Solution { aim } }
+  courtyard = Courtyard { ..bare, prizes, solution: Solution(aim) }
   if is_good_puzzle(courtyard) { courtyard } else { none }
 }
 
@@ -79,8 +79,8 @@ fn can_hang_prize_at(place: Vector, stones: [Stone], prizes: [Prize]) -> Bool {
 
 // The throw has to forgive an error of a degree, and has to depend on the reflected stones.
 fn is_good_puzzle(courtyard: Courtyard) -> Bool {
-  aim = courtyard.solution.aim
+  aim = courtyard.solution.throw.aim
   real_stones = courtyard.stones.filter(stone => stone.world == :courtyard)
-  [0, -1, 1].all(error => rehearse(courtyard, Solution { aim: aim.nudged(error, 0) }).is_won)
-    and not rehearse(Courtyard { ..courtyard, stones: real_stones }, Solution { aim }).is_won
+  [0, -1, 1].all(error => rehearse(courtyard, Solution(aim.nudged(error, 0))).is_won)
+    and not rehearse(Courtyard { ..courtyard, stones: real_stones }, Solution(aim)).is_won
 }
