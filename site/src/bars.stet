@@ -1,7 +1,7 @@
 // The bars above and below the picture.
 import icons { Icon }
 import ./aiming
-import ./double_press { Stroke }
+import ./double_press { GuardedButton, Stake }
 import ./game
 import ./rules/aim { Aim, least_angle, least_power, most_angle, most_power }
 import ./rules/courtyard { Courtyard }
@@ -25,27 +25,33 @@ pub view TopBar() {
         <Tool
           label="Hint, which costs a throw"
           icon={icons.lightbulb}
-          on.click={game.ask_for_hint()}
-          on.keydown={if double_press.is_second_key(event) { event.prevent_default() }}
+          stake={:spends}
+          on.press={game.ask_for_hint()}
         />
       }
       if not game.is_building {
-        <Tool label="Start over" icon={icons.rotate_ccw} on.click={game.start_over()}/>
+        <Tool label="Start over" icon={icons.rotate_ccw} on.press={game.start_over()}/>
       }
       <Tool
         label={if sounds.is_muted { "Turn sound on" } else { "Turn sound off" }}
         icon={if sounds.is_muted { icons.volume_x } else { icons.volume_2 }}
-        on.click={sounds.toggle()}
+        on.press={sounds.toggle()}
       />
-      <Tool label="How to play" icon={icons.circle_question_mark} on.click={game.open(:help)}/>
+      <Tool label="How to play" icon={icons.circle_question_mark} on.press={game.open(:help)}/>
     </div>
   </header>
 }
 
-view Tool(label: Str, icon: icons.Drawing, ...button) {
-  <button class="ghost icon" aria-label={label} data-tip={label} ...>
+view Tool(label: Str, icon: icons.Drawing, on.press, stake: Stake = :nothing) {
+  <GuardedButton
+    class="ghost icon"
+    aria-label={label}
+    data-tip={label}
+    stake={stake}
+    on.press={on.press()}
+  >
     <Icon name={icon}/>
-  </button>
+  </GuardedButton>
 }
 
 view Tally() {
@@ -128,21 +134,22 @@ view AimSliders() {
 
 // This is always the same button, so that it keeps the focus from one throw to the next.
 view MainButton() {
-  <button
+  <GuardedButton
     class="main-button"
     class.primary={@duty != :call_back}
-    on.click={perform_duty(event)}
-    on.keydown={if event.key == "Enter" { hear_enter(event) }}
+    stake={@duty.stake}
+    ignores_space={true}
+    on.press={perform_duty()}
   >
     {@duty.label}
-  </button>
+  </GuardedButton>
 }
 
-table Duty    | label: Str {
-  throw       | "Throw"
-  drop_pebble | "Drop pebble"
-  call_back   | "Call back"
-  go_on       | "Go on"
+table Duty    | label: Str    | stake: Stake {
+  throw       | "Throw"       | :throws
+  drop_pebble | "Drop pebble" | :spends
+  call_back   | "Call back"   | :calls_back
+  go_on       | "Go on"       | :leaves
 }
 
 live duty = if game.round.is_won() {
@@ -155,26 +162,11 @@ live duty = if game.round.is_won() {
   Duty.throw
 }
 
-var enter_on_throw: Stroke? = none
-
-// Keeps a doubled Enter from pressing the button again, where that would cost something.
-fn hear_enter(event: KeyEvent) {
-  if @duty == :go_on { return double_press.note_first_key(event) }
-  undoes_throw =
-    @duty == :call_back and @enter_on_throw is some(first) and first.is_doubled_by(event)
-  if undoes_throw or double_press.is_second_key(event) { return event.prevent_default() }
-  if @duty == :throw { @enter_on_throw = Stroke(event) }
-}
-
-fn perform_duty(event: PointerEvent) {
+fn perform_duty() {
   match @duty {
-    :throw => if not double_press.is_second_half(event) { game.throw() }
+    :throw => game.throw()
     :drop_pebble => game.drop_pebble_under_ball()
-    // The second half of a double click on Throw mustn't waste that throw.
-    :call_back => if event.click_count < 2 { game.call_back() }
-    :go_on => {
-      double_press.note_first_half(event)
-      game.go_on()
-    }
+    :call_back => game.call_back()
+    :go_on => game.go_on()
   }
 }

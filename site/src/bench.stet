@@ -1,6 +1,6 @@
 // The workshop's controls.
 import icons { Icon }
-import ./double_press
+import ./double_press { GuardedButton }
 import ./dragging
 import ./rules/limits { most_pebbles }
 import ./rules/piece { Piece, grid }
@@ -28,18 +28,10 @@ pub view Bench() {
         <Icon name={icons.undo_2}/>
         "Undo"
       </button>
-      <button
-        class="primary"
-        on.click={
-          double_press.note_first_half(event)
-          workshop.try_it()
-        }
-        on.keydown={double_press.note_first_key(event)}
-        on.keyup={double_press.note_first_key(event)}
-      >
+      <GuardedButton class="primary" stake={:leaves} on.press={workshop.try_it()}>
         <Icon name={icons.play}/>
         "Try it"
-      </button>
+      </GuardedButton>
       if workshop.challenge is some(challenge) { <CopyLink challenge={challenge}/> }
     </div>
   </section>

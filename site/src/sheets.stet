@@ -1,8 +1,8 @@
 // The dialogs.
 import icons { Icon }
-import widgets/dialog { Dialog, confirm }
+import widgets/dialog { confirm }
 import widgets/shortcuts
-import ./double_press
+import ./double_press { GuardedDialog }
 import ./drafts
 import ./game
 import ./keys
@@ -26,15 +26,7 @@ pub view OpenSheet() {
 }
 
 view GameDialog(children: view(), ...dialog) {
-  <Dialog
-    on.close={game.close_sheet()}
-    on.pointerdown={double_press.note_first_half(event)}
-    on.keydown={double_press.note_first_key(event)}
-    on.keyup={double_press.note_first_key(event)}
-    ...
-  >
-    children()
-  </Dialog>
+  <GuardedDialog on.close={game.close_sheet()} ...>children()</GuardedDialog>
 }
 
 table praise(stars: Int) -> Str {

@@ -78,7 +78,7 @@ fn draw(pen: CanvasRenderingContext2D, backdrop: Backdrop) {
 }
 
 fn press(event: PointerEvent) {
-  if event.button != 0 or double_press.is_second_half(event) { return }
+  if event.button != 0 or double_press.is_second_press(event) { return }
   point = point_of(event)
   if game.is_building {
     dragging.take_hold(event, point, width / event.width)
