@@ -79,11 +79,3 @@ pub fn cancel(pointer: Int) {
 }
 
 pub fn let_go() { @drag = none }
-
-// A button that's let go in another window is never reported.
-task let_go_on_leaving {
-  loop {
-    await Window.wait_for(["blur"])
-    let_go()
-  }
-}

@@ -3,8 +3,8 @@ import ./address
 import ./aiming
 import ./aims
 import ./drafts
-import ./dragging
 import ./picture/effects { Effect }
+import ./pointer
 import ./progress
 import ./rules/aim { Aim }
 import ./rules/ball { ticks_a_second }
@@ -84,12 +84,11 @@ pub fn start_over() {
 
 fn begin(take round: Round) {
   show_verdict.stop()
-  dragging.let_go()
+  pointer.let_go()
   @round = round
   @trail = []
   @effects = []
   if not @round.is_hinted { @hint = none }
-  aiming.let_go()
   @sheet = none
 }
 
@@ -101,8 +100,7 @@ pub fn go_on() {
 pub fn make_a_wish() { go_to(:wished(1 + Random.below(9999))) }
 
 pub fn open(sheet: Sheet) {
-  dragging.let_go()
-  aiming.let_go()
+  pointer.let_go()
   @sheet = sheet
 }
 

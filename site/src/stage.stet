@@ -1,13 +1,12 @@
-// The canvas, the loop that draws it, and the pointer.
+// The canvas, and the loop that draws it.
 import browser
 import ./aiming
-import ./double_press
 import ./dragging
 import ./game
 import ./picture/backdrop { Backdrop }
 import ./picture/scene { Scene, seconds_into }
 import ./picture/sketch { Sketch }
-import ./rules/vector { Vector }
+import ./pointer
 import ./rules/world { height, width }
 import ./trial
 
@@ -77,48 +76,14 @@ fn draw(pen: CanvasRenderingContext2D, backdrop: Backdrop) {
   }
 }
 
-fn press(event: PointerEvent) {
-  if event.button != 0 or double_press.is_second_press(event) { return }
-  point = point_of(event)
-  if game.is_building {
-    dragging.take_hold(event, point, width / event.width)
-  } else if game.can_drop_pebble {
-    // A browser can give the canvas a touch that's just outside it.
-    game.drop_pebble(point.x.clamp(0.0, width))
-  } else {
-    aiming.take_hold(event.id, point)
-  }
-}
-
-fn move(event: PointerEvent) {
-  dragging.move(event.id, point_of(event))
-  aiming.move(event.id, point_of(event))
-}
-
-fn cancel(event: PointerEvent) {
-  dragging.cancel(event.id)
-  aiming.let_go()
-}
-
-fn release(event: PointerEvent) {
-  dragging.release(event.id)
-  if not aiming.is_held_by(event.id) { return }
-  if aiming.is_calling_off { aiming.let_go() } else { game.throw() }
-}
-
-fn point_of(event: PointerEvent) -> Vector {
-  scale = width / event.width
-  Vector { x: event.x * scale, y: height - event.y * scale }
-}
-
 pub view Stage() {
   <canvas
     role="img"
     aria-label="A courtyard above a pool"
     on.mount={await animate(element)}
-    on.pointerdown={press(event)}
-    on.pointermove={move(event)}
-    on.pointerup={release(event)}
-    on.pointercancel={cancel(event)}
+    on.pointerdown={pointer.press(event)}
+    on.pointermove={pointer.move(event)}
+    on.pointerup={pointer.release(event)}
+    on.pointercancel={pointer.cancel(event)}
   ></canvas>
 }
