@@ -24,6 +24,7 @@ task follow_address {
 fn open(fragment: Str) -> Bool {
   claim never uses drafts.save
   claim never uses drafts.delete
+  claim never uses drafts.erase
   claim never uses progress.record
 
   if link.courtyard_in(fragment) is some(courtyard) {

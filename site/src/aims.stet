@@ -1,7 +1,6 @@
 // The aims that courtyards open with, which are kept from one visit to the next. They're saved
 // apart from the player's own courtyards, so that a throw never counts as a change to one.
 import storage
-import ./drafts
 import ./game
 import ./rules/aim { Aim }
 import ./rules/last_aims { LastAims }
@@ -23,12 +22,3 @@ pub fn remember(aim: Aim) {
 }
 
 pub fn forget(draft_id: Text) { @saved.change(it => it.forget(draft_id)) }
-
-// Another tab may throw in a courtyard just before it hears that it's been deleted.
-live late_aims = @last.own.keys().filter(id => drafts.is_deleted(id))
-
-task forget_late_aims {
-  restart on @late_aims
-
-  for id in copy @late_aims { forget(id) }
-}

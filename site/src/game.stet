@@ -28,6 +28,9 @@ pub type Sheet = verdict | courtyards | help
 pub var place = usual_place()
 pub var round = Round(@place.courtyard())
 
+// How often a place has been entered, even if it was the same one again.
+pub var visits = 0
+
 // The dialog that's open, if any.
 pub var sheet: Sheet? = none
 
@@ -62,8 +65,8 @@ pub fn enter(place: Place) {
   claim if place is :linked(courtyard) { identical(@round.courtyard, courtyard) }
 
   opening = place.opening_aim(workshop.id, aims.last)
-  workshop.tell_of_deletion.stop()
   @place = place
+  @visits += 1
   begin(Round(place.courtyard()))
   aiming.set(opening)
 }

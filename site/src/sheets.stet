@@ -2,6 +2,7 @@
 import icons { Icon }
 import widgets/dialog { confirm }
 import widgets/shortcuts
+import ./deletion
 import ./double_press { GuardedDialog }
 import ./drafts
 import ./game
@@ -138,7 +139,7 @@ action ask_to_delete(id: Text, title: Text) {
 
   detail = "This can't be undone. Any link to it will still work."
   if await confirm("Delete {title}?", detail: detail, accept: "Delete", is_destructive: true) {
-    workshop.delete(id)
+    deletion.delete(id)
   }
 }
 

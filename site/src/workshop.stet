@@ -1,8 +1,6 @@
 // The courtyard that's being built, and all that the player can do to it.
 import page
 import extra/undo
-import widgets/toasts
-import ./aims
 import ./drafts
 import ./dragging
 import ./game
@@ -80,34 +78,9 @@ fn take_up(take saved: Draft) {
   @draft = saved
 }
 
-// Otherwise the next change, or Undo, would erase the other tab's work or undo its deletion.
+// Otherwise the next change, or Undo, would erase the other tab's work.
 pub fn follow_other_tab() {
   if drafts.find(@id) is some(saved) and saved != @draft { take_up(saved) }
-  if is_showing(@id) and drafts.is_gone(@id) {
-    leave()
-    tell_of_deletion()
-  }
-}
-
-// The player is in the other tab just now, so this stays until they go to another courtyard.
-pub action tell_of_deletion() {
-  restart if running
-
-  news = "That courtyard was deleted in another tab."
-  _ = await toasts.show_with_button(news, "OK", kind: :warning, duration: 0s)
-}
-
-pub fn delete(draft_id: Str) {
-  drafts.delete(draft_id)
-  aims.forget(draft_id)
-  if is_showing(draft_id) { leave() }
-}
-
-// The list stays open, whatever was behind it.
-fn leave() {
-  is_choosing = game.sheet == :courtyards
-  game.go_to(game.usual_place())
-  if is_choosing { game.open(:courtyards) }
 }
 
 // What a change would give. If it would break a limit, the page says why.

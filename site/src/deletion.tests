@@ -2,6 +2,7 @@
 import json
 import test_tabs { BrowserTab, css, wait }
 import ./helpers { choose, open_game, own_courtyards, place, tally, throw }
+import ./rules/draft { Draft }
 import ./rules/samples { arch }
 
 with test_tabs
