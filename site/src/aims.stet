@@ -4,7 +4,6 @@ import storage
 import ./game
 import ./rules/aim { Aim }
 import ./rules/last_aims { LastAims }
-import ./workshop
 
 live saved = storage.slot("aims", LastAims {})
 
@@ -17,7 +16,7 @@ pub fn remember(aim: Aim) {
   // It can't have come from a hint, which the next round wouldn't count.
   proved require not game.round.is_hinted
 
-  home = game.place.home(workshop.id) else return
+  home = game.place.home() else return
   @saved.change(it => it.record(home, aim))
 }
 

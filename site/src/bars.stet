@@ -8,7 +8,7 @@ import ./rules/courtyard { Courtyard }
 import ./rules/rehearsal { Rehearsal }
 import ./rules/world { World }
 import ./sounds
-import ./workshop
+import ./trial
 
 pub view TopBar() {
   <header class="top-bar">
@@ -20,7 +20,7 @@ pub view TopBar() {
     if not game.is_building { <Tally/> }
     <div class="tools">
       if game.is_trial {
-        <button class="small back" on.click={workshop.show()}>"Back to building"</button>
+        <button class="small back" on.click={trial.end()}>"Back to building"</button>
       } else if not game.is_building {
         <Tool
           label="Hint, which costs a throw"

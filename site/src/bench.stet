@@ -6,6 +6,7 @@ import ./rules/limits { most_pebbles }
 import ./rules/piece { Piece, grid }
 import ./rules/supply { Kind, kind_of }
 import ./sharing { CopyLink }
+import ./trial
 import ./workshop
 
 pub view Bench() {
@@ -28,7 +29,7 @@ pub view Bench() {
         <Icon name={icons.undo_2}/>
         "Undo"
       </button>
-      <GuardedButton class="primary" stake={:leaves} on.press={workshop.try_it()}>
+      <GuardedButton class="primary" stake={:leaves} on.press={trial.start()}>
         <Icon name={icons.play}/>
         "Try it"
       </GuardedButton>

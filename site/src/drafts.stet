@@ -12,12 +12,8 @@ live saved = storage.records<Draft>("courtyards", on.outside_change: follow_othe
 
 // A tab may save a courtyard just before it hears that another has deleted it, and the later save
 // wins. So the ids of deleted ones are kept, where no such save can undo them.
-live deleted = storage.slot(
-  "deleted",
-  Deleted {},
-  shows_notice: false,
-  on.outside_change: follow_other_tab(),
-)
+live deleted =
+  storage.slot("deleted", Deleted {}, shows_notice: false, on.outside_change: follow_other_tab())
 
 // Each draft with its id, oldest first.
 pub live all = @saved.all
@@ -48,9 +44,7 @@ pub fn delete(id: Text) {
 }
 
 // Removes what's stored of a courtyard that has been deleted.
-pub fn erase(id: Str) {
-  @saved.remove(id)
-}
+pub fn erase(id: Str) { @saved.remove(id) }
 
 fn follow_other_tab() {
   workshop.follow_other_tab()

@@ -9,16 +9,14 @@ import ./progress
 import ./rules/aim { Aim }
 import ./rules/ball { ticks_a_second }
 import ./rules/flight { Event }
-import ./rules/link { Challenge }
 import ./rules/place { Place }
 import ./rules/rehearsal { Rehearsal, rehearse }
 import ./rules/round { Round }
 import ./rules/scores { Throws }
-import ./rules/throw { Tap }
+import ./rules/throw { Tap, Throw }
 import ./rules/vector { Vector }
 import ./sounds
 import ./trial
-import ./workshop
 
 // Time runs at this rate while there's a pebble to drop, so that a person can pick the moment.
 const pebble_tempo = 0.65
@@ -34,8 +32,10 @@ pub var visits = 0
 // The dialog that's open, if any.
 pub var sheet: Sheet? = none
 
-// Where the ball has been at each tick of the latest throw.
+// The latest throw, and where the ball has been at each tick of it.
+pub var latest_throw = Throw {}
 pub var trail: List<Vector> = []
+
 pub var effects: List<Effect> = []
 pub var hint: Rehearsal? = none
 
@@ -43,14 +43,14 @@ pub var hint: Rehearsal? = none
 tested claim (@hint is not none) == @round.is_hinted
 
 pub live is_building = @place is :workshop(_)
-pub live is_trial = @place is :trial(_)
+pub live is_trial = @place is :trial(_, _)
 pub live can_drop_pebble = @round.is_flying() and @round.pebbles_left > 0
 
 // Where the game opens, unless a link says otherwise.
 pub fn usual_place() -> Place { :listed(progress.first_uncleared else 0) }
 
 // The first courtyard is there from the start, and isn't entered.
-task take_first_aim { aiming.set(@place.opening_aim(workshop.id, aims.last)) }
+task take_first_aim { aiming.set(@place.opening_aim(aims.last)) }
 
 // Goes where the player has chosen, after which a reload no longer opens a link.
 pub fn go_to(place: Place) {
@@ -60,14 +60,14 @@ pub fn go_to(place: Place) {
 
 pub fn enter(place: Place) {
   claim @round.throws == 0 and not @round.is_hinted and @hint is none
-  claim aiming.aim == place.opening_aim(old workshop.id, old aims.last)
+  claim aiming.aim == place.opening_aim(old aims.last)
   claim if place is :wished(_) | :linked(_) { aiming.aim == Aim { angle: 30, power: 45 } }
   claim if place is :linked(courtyard) { identical(@round.courtyard, courtyard) }
 
-  opening = place.opening_aim(workshop.id, aims.last)
+  opening = place.opening_aim(aims.last)
+  begin(Round(place.courtyard()))
   @place = place
   @visits += 1
-  begin(Round(place.courtyard()))
   aiming.set(opening)
 }
 
@@ -85,9 +85,11 @@ pub fn start_over() {
   if had_hint and not @round.is_hinted { aiming.set(Aim {}) }
 }
 
+// Ends the round that's being played, while `place` is still that round's, and begins this one.
 fn begin(take round: Round) {
   show_verdict.stop()
   pointer.let_go()
+  trial.keep_path()
   @round = round
   @trail = []
   @effects = []
@@ -96,7 +98,7 @@ fn begin(take round: Round) {
 }
 
 pub fn go_on() {
-  if @is_trial { return workshop.show() }
+  if @is_trial { return trial.end() }
   if @place.next() is some(next) { go_to(next) } else { make_a_wish() }
 }
 
@@ -116,8 +118,8 @@ pub fn ask_for_hint() {
 
   // The hint is the courtyard's own throw, and a trial has none.
   spec solution = (old @round).courtyard.solution
-  claim if old @place is :trial(_) { identical(@round, old @round) }
-  claim if old @place is not :trial(_) and not (old @round).is_won() {
+  claim if old @place is :trial(_, _) { identical(@round, old @round) }
+  claim if old @place is not :trial(_, _) and not (old @round).is_won() {
     aiming.aim == solution.throw.aim
       and identical(@hint, some(rehearse(@round.courtyard, solution)))
   }
@@ -137,17 +139,15 @@ pub fn throw() {
   if not @round.throw(chosen) { return }
   aiming.set(chosen)
   if not @round.is_hinted { aims.remember(chosen) }
+  @latest_throw = Throw { aim: chosen }
   @trail = []
-  if @is_trial { trial.note_throw(chosen) }
   sounds.play_throw()
 }
 
 pub fn drop_pebble(x: F64) {
   if not @round.drop_pebble(x) { return }
   announce(:dropped_pebble(x))
-  if @is_trial and @round.phase is :flying(flight) {
-    trial.note_pebble(Tap { tick: flight.ticks, x })
-  }
+  if @round.phase is :flying(flight) { @latest_throw.taps.push(Tap { tick: flight.ticks, x }) }
 }
 
 pub fn drop_pebble_under_ball() { drop_pebble(@round.ball().position.x) }
@@ -178,14 +178,12 @@ task keep_time {
 }
 
 fn tick() {
-  claim never uses drafts.save except [workshop.record_win]
+  claim never uses drafts.save except [trial.win]
 
   was_won = @round.is_won()
   for event in @round.tick() { announce(event) }
   if @round.is_won() and not was_won { win() }
-  if not @round.is_flying() { return }
-  @trail.push(@round.ball().position)
-  if @is_trial { trial.note_position(@round.ball().position) }
+  if @round.is_flying() { @trail.push(@round.ball().position) }
 }
 
 fn announce(event: Event) {
@@ -198,7 +196,7 @@ fn win() {
   throws = Throws.of(@round.throws) else panic("a prize is only collected by a throw")
   match @place {
     :listed(_) => progress.record(@round.courtyard.name, throws)
-    :trial(design) if throws == 1 => workshop.record_win(Challenge { design, throw: trial.throw })
+    :trial(_, design) => trial.win(design)
     else => {}
   }
 

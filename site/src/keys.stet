@@ -6,6 +6,7 @@ import ./dragging
 import ./game
 import ./rules/piece { grid }
 import ./sounds
+import ./trial
 import ./workshop
 
 pub type Order =
@@ -61,7 +62,7 @@ const everywhere: List<Command<Order>> = [
 
 pub live commands = match game.place {
   :workshop(_) => building + everywhere
-  :trial(_) => trying + everywhere
+  :trial(_, _) => trying + everywhere
   else => playing + everywhere
 }
 
@@ -85,8 +86,8 @@ pub fn press(event: KeyEvent) {
     :remove => workshop.remove()
     :undo => workshop.undo()
     :let_go => dragging.let_go()
-    :try_it => workshop.try_it()
-    :go_back => workshop.show()
+    :try_it => trial.start()
+    :go_back => trial.end()
     :choose => game.open(:courtyards)
     :mute => sounds.toggle()
     :help => game.open(:help)

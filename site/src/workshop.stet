@@ -46,13 +46,13 @@ pub fn build_new() {
 }
 
 pub fn reopen(draft_id: Str) {
-  if draft_id != @id {
-    take_up(drafts.find(draft_id) else return)
-    @id = draft_id
-    trial.forget_path()
-  }
-
+  if draft_id == @id { return show() }
+  take_up(drafts.find(draft_id) else return)
+  @id = draft_id
   show()
+
+  // This comes last, since showing the workshop may end another courtyard's trial.
+  trial.forget_path()
 }
 
 pub fn show() {
@@ -60,11 +60,9 @@ pub fn show() {
   game.go_to(:workshop(@draft.design.title()))
 }
 
-pub fn try_it() { game.go_to(:trial(@draft.design)) }
-
 // This isn't a step, so Undo never takes a win away.
 pub fn record_win(win: Challenge) {
-  proved require game.place is :trial(_) and game.round.throws == 1
+  proved require game.place is :trial(_, _) and game.round.throws == 1
 
   @draft.win = win
   drafts.save(@id, @draft)

@@ -15,7 +15,7 @@ pub type Place =
   | wished(number: Int)
   | linked(Clearable)
   | workshop(name: Text)
-  | trial(Design)
+  | trial(draft_id: Text, design: Design)
 
 pub fn Place.courtyard(self) -> Courtyard {
   claim if self is :linked(_) { rehearse(result, result.solution).is_won }
@@ -25,7 +25,7 @@ pub fn Place.courtyard(self) -> Courtyard {
     :wished(number) => wishing.wish(number)
     :linked(courtyard) => courtyard
     :workshop(name) => Courtyard { name, lesson: "", stones: [], prizes: [] }
-    :trial(design) => Courtyard { ..design.courtyard(), lesson: trial_lesson(design) }
+    :trial(_, design) => Courtyard { ..design.courtyard(), lesson: trial_lesson(design) }
   }
 }
 
@@ -39,31 +39,31 @@ fn trial_lesson(design: Design) -> Text {
   }
 }
 
-// Where its aim is remembered, if it is. A trial is of the player's courtyard that has this id.
-pub fn Place.home(self, draft_id: Str) -> Home? {
-  claim (result is not none) == (self is :listed(_) | :trial(_))
+// Where its aim is remembered, if it is.
+pub fn Place.home(self) -> Home? {
+  claim (result is not none) == (self is :listed(_) | :trial(_, _))
 
   match self {
     :listed(index) => :listed(courtyards.all[index].name)
-    :trial(_) => :own(draft_id)
+    :trial(draft_id, _) => :own(draft_id)
     :wished(_) | :linked(_) | :workshop(_) => none
   }
 }
 
-pub fn Place.opening_aim(self, draft_id: Str, aims: LastAims) -> Aim {
-  spec remembered = if @home(draft_id) is some(home) { aims.find(home) } else { none }
+pub fn Place.opening_aim(self, aims: LastAims) -> Aim {
+  spec remembered = if @home() is some(home) { aims.find(home) } else { none }
   claim result == (remembered else Aim { angle: 30, power: 45 })
 
-  aims.find(@home(draft_id) else return Aim {}) else Aim {}
+  aims.find(@home() else return Aim {}) else Aim {}
 }
 
 // Whatever their names, no two courtyards have their aims in the same place.
-pub proof fn no_home_is_shared(first: Place, first_id: Text, second: Place, second_id: Text) {
-  require first.home(first_id) is some(home) and second.home(second_id) == home
+pub proof fn no_home_is_shared(first: Place, second: Place) {
+  require first.home() is some(home) and second.home() == home
 
   claim match first {
     :listed(index) => second is :listed(other) and other == index
-    else => first is :trial(_) and second is :trial(_) and first_id == second_id
+    else => first is :trial(id, _) and second is :trial(other_id, _) and id == other_id
   }
 }
 
