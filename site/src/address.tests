@@ -1,7 +1,7 @@
 import test_tabs { BrowserTab, css, wait }
 import ./helpers {
-  choose, color_at, open_game, place, readings, shows_moon, shows_sun, tally, tap_at, throw,
-  total_stars,
+  choose, color_at, open_game, place, readings, shows_moon, shows_sun, stars_given, tally, tap_at,
+  throw, total_stars,
 }
 import ./rules/link { Challenge }
 import ./rules/samples { arch, broken_links, wall }
@@ -21,7 +21,7 @@ test "a link opens afresh, has its maker's throw for a hint, saves nothing and l
 
   for key in ["h", "r", "space"] { tab.press(key) }
   wait(3s)
-  expect tab.name_of(css(".verdict .stars")) == "2 stars"
+  expect stars_given(tab) == "2 stars"
   expect tab.is_visible(
     "You cleared The Other Ball in 2 throws, counting the hint. It can be done in one."
   )
@@ -87,7 +87,7 @@ test "a link's hint marks a pebble's moment and its place, and following it clea
   wait(600ms)
   tap_at(tab, 700.0, 0.0)
   wait(3s)
-  expect tab.name_of(css(".verdict .stars")) == "2 stars"
+  expect stars_given(tab) == "2 stars"
 }
 
 test "a hint whose throw needs no pebble doesn't ask for one" {

@@ -2,13 +2,11 @@
 import json
 import test_tabs { BrowserTab, css, wait }
 import ./helpers {
-  build_arch, choose, drag, open_game, open_workshop, place, point_at, readings, tally, throw,
-  total_stars,
+  aim_shown, build_arch, choose, copy_link, drag, leave_verdict_to_build, make_a_wish, open_game,
+  open_list, open_workshop, place, point_at, stars_given, start_building, tally, throw, total_stars,
 }
 
 with test_tabs
-
-fn aim_shown(tab: BrowserTab) -> Text { readings(tab).join(" ") }
 
 fn aim_on_choosing(tab: BrowserTab, title: Str) -> Text {
   choose(tab, title)
@@ -18,11 +16,6 @@ fn aim_on_choosing(tab: BrowserTab, title: Str) -> Text {
 fn aim_on_trying(tab: BrowserTab) -> Text {
   tab.click("Try it")
   aim_shown(tab)
-}
-
-fn build_another(tab: BrowserTab) {
-  tab.click(css(".place"))
-  tab.click("Build a courtyard")
 }
 
 test "a trial opens with the last throw's aim, which clears the prizes hung along its path" {
@@ -36,7 +29,7 @@ test "a trial opens with the last throw's aim, which clears the prizes hung alon
   expect aim_on_trying(tab) == "42° 68%" and tally(tab)[2] == "0 throws"
   tab.press("space")
   wait(3s)
-  expect tab.name_of(css(".verdict .stars")) == "3 stars" and tab.is_visible("Copy link")
+  expect stars_given(tab) == "3 stars" and tab.is_visible("Copy link")
 }
 
 test "a near miss's aim comes back without its prizes, and outlasts a reload" {
@@ -90,7 +83,7 @@ test "going on opens with the next courtyard's aim, and a winning aim is remembe
   choose(tab, "1. The Other Ball")
   throw(tab, 42, 68)
   wait(3s)
-  expect tab.name_of(css(".verdict .stars")) == "3 stars"
+  expect stars_given(tab) == "3 stars"
   tab.click("Next courtyard")
   expect place(tab) == "2. Empty Air" and aim_shown(tab) == "55° 60%"
   expect aim_on_choosing(tab, "1. The Other Ball") == "42° 68%" and tally(tab)[2] == "0 throws"
@@ -102,7 +95,7 @@ test "going on opens with the next courtyard's aim, and a winning aim is remembe
 test "my courtyard keeps its aim through changes, and shares it with none of the same name" {
   tab = open_game()
   throw(tab, 60, 40)
-  build_another(tab)
+  start_building(tab)
   tab.type("Name", "The Other Ball")
   expect aim_on_trying(tab) == "30° 45%"
   throw(tab, 20, 30)
@@ -115,10 +108,10 @@ test "my courtyard keeps its aim through changes, and shares it with none of the
   expect aim_on_trying(tab) == "20° 30%"
   expect aim_on_choosing(tab, "1. The Other Ball") == "60° 40%"
 
-  build_another(tab)
+  start_building(tab)
   expect aim_on_trying(tab) == "30° 45%"
   throw(tab, 70, 90)
-  tab.click(css(".place"))
+  open_list(tab)
   tab.click(css(".own li:first-child .plain"))
   expect aim_on_trying(tab) == "20° 30%"
 }
@@ -130,24 +123,21 @@ test "a later throw leaves the link, and neither a link nor a wish has an aim of
   tab.click("Try it")
   throw(tab, 42, 68)
   wait(3s)
-  tab.click("Copy link")
-  link = tab.copied() else panic("nothing was copied")
-  tab.click(css("dialog button", text: "Back to building"))
+  link = copy_link(tab)
+  leave_verdict_to_build(tab)
   tab.click("Try it")
   throw(tab, 20, 30)
   tab.click("Back to building")
-  tab.click("Copy link")
-  expect tab.copied() == link
+  expect copy_link(tab) == link
   before = tab.stored(:local, "aims") else panic("the trial's aim should be saved")
 
-  tab.visit("/#{link.cut('#').1 else panic("a link has a fragment")}")
+  tab.visit(link)
   expect place(tab) == "My courtyard" and aim_shown(tab) == "30° 45%"
   throw(tab, 60, 40)
   tab.reload()
   expect place(tab) == "My courtyard" and aim_shown(tab) == "30° 45%"
   for _ in 0..2 {
-    tab.click(css(".place"))
-    tab.click("Make a wish")
+    make_a_wish(tab)
     expect aim_shown(tab) == "30° 45%"
     throw(tab, 60, 40)
   }
@@ -162,7 +152,7 @@ test "a throw that the hint aimed isn't remembered, so the next round doesn't ge
   throw(tab, 60, 40)
   for key in ["r", "h"] + each("", "r", "up down").words().list() + ["space"] { tab.press(key) }
   wait(3s)
-  expect tab.name_of(css(".verdict .stars")) == "2 stars"
+  expect stars_given(tab) == "2 stars"
   tab.click("Play again")
   expect aim_shown(tab) == "30° 45%"
   expect aim_on_choosing(tab, "1. The Other Ball") == "60° 40%" and tally(tab)[2] == "0 throws"
@@ -186,7 +176,7 @@ test "a hint that's nudged by one step isn't remembered either" {
   for key in ["h", "up", "space"] { tab.press(key) }
   wait(3s)
   expect tally(tab)[2] == (if has_thrown { "3 throws" } else { "2 throws" })
-  expect tab.name_of(css(".verdict .stars")) == "2 stars"
+  expect stars_given(tab) == "2 stars"
   tab.reload()
   expect aim_on_choosing(tab, "1. The Other Ball") == if has_thrown { "60° 40%" } else { "30° 45%" }
 }
@@ -216,10 +206,10 @@ test "deleting a courtyard forgets its aim, and no other's" {
   tab.type("Name", "Kept")
   tab.click("Try it")
   throw(tab, 20, 30)
-  build_another(tab)
+  start_building(tab)
   tab.click("Try it")
   throw(tab, 70, 90)
-  tab.click(css(".place"))
+  open_list(tab)
   tab.click("Delete My courtyard")
   tab.click("Delete")
   left = json.decode<LastAims>(tab.stored(:local, "aims") else panic("an aim should be saved"))

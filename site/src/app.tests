@@ -1,6 +1,8 @@
 import test_tabs { BrowserTab, css, open_blank_tab, wait }
-import ./helpers { choose, numbers, open_game, open_workshop, pixels_to, shows_ball }
-import ./rules/link
+import ./helpers {
+  choose, copied_address, courtyard_at, numbers, open_game, open_workshop, pixels_to, shows_ball,
+  start_building, tally, throw,
+}
 import ./rules/samples { arch }
 
 with test_tabs
@@ -23,8 +25,7 @@ test "the picture and the controls fit each kind of screen, and don't overlap" {
 
 test "so do a trial's, whose name is as wide as can be" {
   tab = open_touch_screen()
-  tab.click(css(".place"))
-  tab.click("Build a courtyard")
+  start_building(tab)
   tab.paste("Name", "W".repeat(30))
   tab.click("2 pebbles")
   tab.click("Try it")
@@ -65,8 +66,8 @@ fn expect_nothing_runs_off(tab: BrowserTab) {
 
 test "the workshop fits each kind of screen" {
   tab = open_touch_screen()
-  tab.click(css(".place"))
-  for button in ["Build a courtyard", "Add a ramp"] { tab.click(button) }
+  start_building(tab)
+  tab.click("Add a ramp")
   for (across, down) in screens {
     tab.resize(across, down)
     wait(200ms)
@@ -80,8 +81,7 @@ test "the workshop fits each kind of screen" {
 }
 
 fn expect_link_to_arch(tab: BrowserTab) {
-  fragment = (tab.copied() else "").cut('#').1 else panic("a link should have been copied")
-  expect link.courtyard_in(fragment)?.prizes == arch.design.courtyard().prizes
+  expect courtyard_at(copied_address(tab))?.prizes == arch.design.courtyard().prizes
 }
 
 // Presses Tab until this control has the focus.
@@ -182,8 +182,8 @@ test "a change that can't be saved brings up a notice to dismiss, and play goes 
 
   tab.click("Try it")
   tab.set_storage_full(true)
-  helpers.throw(tab, 20, 30)
-  expect tab.has_text(css("#notices"), "couldn't be saved") and helpers.tally(tab)[2] == "1 throw"
+  throw(tab, 20, 30)
+  expect tab.has_text(css("#notices"), "couldn't be saved") and tally(tab)[2] == "1 throw"
   tab.screenshot("notice")
   tab.press("c")
   tab.screenshot("notice-over-a-dialog")

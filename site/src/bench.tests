@@ -1,9 +1,9 @@
-import test_tabs { BrowserTab, css, wait }
-import ./helpers { add_piece, notice, numbers, open_workshop, set_number, shows_moon, shows_sun }
+import test_tabs { BrowserTab, wait }
+import ./helpers {
+  add_piece, notice, numbers, open_workshop, pieces_listed, set_number, shows_moon, shows_sun,
+}
 
 with test_tabs
-
-fn listed(tab: BrowserTab) -> List<Text> { tab.texts(css("option"))[1..] }
 
 test "a number that would break a limit is put back with the reason, and adds no step" {
   tab = open_workshop()
@@ -39,7 +39,7 @@ test "prizes of one world keep 50 apart, which can stop a flip" {
   expect numbers(tab) == ["530", "240"] and notice(tab) == crowded
   add_piece(tab, "moon", [500, 200])
   tab.click("Flip")
-  expect listed(tab) == ["1. Sun", "2. Sun", "3. Moon"] and notice(tab) == crowded
+  expect pieces_listed(tab) == ["1. Sun", "2. Sun", "3. Moon"] and notice(tab) == crowded
   tab.click("Undo")
   expect numbers(tab) == ["700", "200"]
 }
@@ -53,13 +53,15 @@ test "a flip makes a sun a moon, and Undo brings back a piece that was removed" 
   tab.type("Selected piece", "1. Sun")
   tab.click("Flip")
   wait(200ms)
-  expect listed(tab) == ["1. Moon", "2. Reflected ramp"]
+  expect pieces_listed(tab) == ["1. Moon", "2. Reflected ramp"]
   expect shows_moon(tab, 700.0, -220.0) and not shows_sun(tab, 700.0, 220.0)
 
   tab.click("Remove")
-  expect listed(tab) == ["1. Reflected ramp"] and numbers(tab) == [] and tab.is_disabled("Flip")
+  expect pieces_listed(tab) == ["1. Reflected ramp"]
+    and numbers(tab) == []
+    and tab.is_disabled("Flip")
   tab.click("Undo")
-  expect listed(tab) == ["1. Moon", "2. Reflected ramp"] and numbers(tab) == ["700", "220"]
+  expect pieces_listed(tab) == ["1. Moon", "2. Reflected ramp"] and numbers(tab) == ["700", "220"]
 }
 
 test "a prize shows in front of a stone that was placed after it" {

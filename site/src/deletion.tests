@@ -1,7 +1,10 @@
 // What becomes of a courtyard that's deleted in one tab while another has it open.
 import json
 import test_tabs { BrowserTab, css, wait }
-import ./helpers { choose, open_game, own_courtyards, place, tally, throw }
+import ./helpers {
+  build_arch, choose, open_game, open_list, open_workshop, own_courtyards, place, start_building,
+  tally, throw,
+}
 import ./rules/draft { Draft }
 import ./rules/samples { arch }
 
@@ -22,7 +25,7 @@ fn open_two_tabs() -> (BrowserTab, BrowserTab) {
   choose(first, "My courtyard")
   second = open_game()
   second.set_frame_rate(1)
-  second.click(css(".place"))
+  open_list(second)
   second.click("Delete My courtyard")
   (first, second)
 }
@@ -32,7 +35,7 @@ fn expect_gone(tabs: [BrowserTab]) {
   for tab in tabs {
     tab.reload()
     tab.set_frame_rate(1)
-    tab.click(css(".place"))
+    open_list(tab)
     expect own_courtyards(tab) == [] and tab.stored_file(arch_file) is none
     expect not (tab.stored(:local, "aims") else "").contains("arch")
   }
@@ -57,16 +60,16 @@ test "a tab that's building or trying a deleted courtyard leaves it, and says wh
 
 test "a list that's open stays open when another tab deletes what's behind it, and after OK" {
   set_time_limit(120s)
-  first = helpers.open_workshop()
+  first = open_workshop()
   first.type("Name", "Kept")
-  first.click(css(".place"))
-  first.click("Build a courtyard")
-  helpers.build_arch(first)
-  first.click(css(".place"))
+  start_building(first)
+  build_arch(first)
+  open_list(first)
 
   second = open_game()
   second.set_frame_rate(1)
-  for button in [css(".place"), "Delete My courtyard", "Delete"] { second.click(button) }
+  open_list(second)
+  for button in ["Delete My courtyard", "Delete"] { second.click(button) }
   wait(200ms)
   expect place(first) == "1. The Other Ball" and first.is_visible(news)
   expect first.is_visible("Your courtyards") and own_courtyards(first) == ["Kept"]
@@ -109,7 +112,7 @@ test "a save that arrives after the deletion doesn't bring a courtyard or its ai
   save_arch(first)
   first.store(:local, "aims", `{"listed": {}, "own": {"arch": {"angle": 42, "power": 68}}}`)
   wait(200ms)
-  first.click(css(".place"))
+  open_list(first)
   expect own_courtyards(first) == []
   expect_gone([first, second])
 }
@@ -153,8 +156,7 @@ test "a courtyard whose record has gone is left, but not one that can't be read 
   expect place(tab) == "1. The Other Ball" and tab.is_visible(news)
 
   tab.set_storage_full(true)
-  tab.click(css(".place"))
-  tab.click("Build a courtyard")
+  start_building(tab)
   tab.store(:local, "deleted", `{"ids": ["another"]}`)
   wait(200ms)
   expect place(tab) == "Workshop" and not tab.is_visible(news)

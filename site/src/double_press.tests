@@ -1,5 +1,5 @@
 import test_tabs { BoundingBox, BrowserTab, css, role, wait }
-import ./helpers { choose, open_game, tally, throw }
+import ./helpers { add_piece, choose, open_game, open_workshop, start_building, tally, throw }
 
 with test_tabs
 
@@ -129,8 +129,8 @@ test "a key twice on Throw still drops a pebble" {
 }
 
 test "Space on Go on is no first half, and still drops a pebble under a ball that has won" {
-  tab = helpers.open_workshop()
-  helpers.add_piece(tab, "sun", [400, 260])
+  tab = open_workshop()
+  add_piece(tab, "sun", [400, 260])
   for button in ["1 pebble", "Try it"] { tab.click(button) }
   throw(tab, 42, 68)
   wait(1s)
@@ -173,8 +173,7 @@ test "nor does it after Go on or Try it" {
   expect_second_is_free(tab, "Go on", "enter")
   for key in ["space", "enter"] {
     choose(tab, "1. The Other Ball")
-    tab.click(css(".place"))
-    tab.click("Build a courtyard")
+    start_building(tab)
     expect_second_is_free(tab, "Try it", key)
   }
 }

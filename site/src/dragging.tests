@@ -1,5 +1,7 @@
 import test_tabs { css, wait }
-import ./helpers { drag, notice, numbers, open_workshop, pixels_to, point_at, shows_moon, tap_at }
+import ./helpers {
+  drag, notice, numbers, open_workshop, pieces_listed, pixels_to, point_at, shows_moon, tap_at,
+}
 
 with test_tabs
 
@@ -87,7 +89,7 @@ test "going to another tab calls off the drag of a piece, which is then no step"
   tab.pointer_up()
   expect numbers(tab) == ["700", "220"]
   tab.click("Undo")
-  expect tab.texts(css("option")) == ["Nothing selected"] and tab.is_disabled("Undo")
+  expect pieces_listed(tab) == [] and tab.is_disabled("Undo")
 }
 
 test "removing a piece in the middle of its drag ends the drag" {

@@ -1,5 +1,7 @@
 import test_tabs { css, wait }
-import ./helpers { choose, open_game, pixels_to, point_at, readings, tally, tap_at }
+import ./helpers {
+  choose, open_game, pixels_to, point_at, readings, stars_given, tally, tap_at, total_stars,
+}
 
 with test_tabs
 
@@ -104,7 +106,7 @@ test "a hint costs one throw however often it's asked for, and aims a throw that
   expect tally(tab)[2] == "1 throw" and readings(tab) == ["42°", "74%"]
   tab.click("Throw")
   wait(4s)
-  expect tab.name_of(css(".verdict .stars")) == "2 stars"
+  expect stars_given(tab) == "2 stars"
   tab.press("escape")
   tab.press("h")
   expect tally(tab)[2] == "2 throws"
@@ -124,8 +126,7 @@ test "the last courtyard can be cleared by following its hint, and leads to a wi
   wait(3s)
   tab.click("Make a wish")
   expect helpers.place(tab).starts_with("Wish ")
-  tab.click(css(".place"))
-  expect tab.texts(css(".total")) == ["2 of 36 stars"]
+  expect total_stars(tab) == "2 of 36 stars"
 }
 
 test "a double click on Throw doesn't call the ball straight back" {

@@ -1,5 +1,6 @@
 // Helpers for page tests, which speak of the picture in its own units.
 import test_tabs { BrowserTab, TestColor, css, open_tab, wait }
+import ./rules/link { Clearable, courtyard_in }
 
 // The screen's pixels from the canvas's corner to a place in the picture, whose y is the height
 // above the waterline.
@@ -45,6 +46,7 @@ pub fn point_at(tab: BrowserTab, x: F64, y: F64) {
 
 pub fn tally(tab: BrowserTab) -> List<Text> { tab.texts(css(".tally li")) }
 pub fn readings(tab: BrowserTab) -> List<Text> { tab.texts(css(".reading")) }
+pub fn aim_shown(tab: BrowserTab) -> Text { readings(tab).join(" ") }
 
 pub fn throw(tab: BrowserTab, angle: Int, power: Int) {
   tab.type("Angle", "{angle}")
@@ -62,9 +64,22 @@ pub fn open_game(address: Str = "/", browser: Str = "tab") -> BrowserTab {
 
 pub fn place(tab: BrowserTab) -> Text { tab.texts(css(".place")).join("") }
 
+pub fn open_list(tab: BrowserTab) { tab.click(css(".place")) }
+
 pub fn choose(tab: BrowserTab, title: Str) {
-  tab.click(css(".place"))
+  open_list(tab)
   tab.click(css(".courtyards button", text: title))
+}
+
+pub fn make_a_wish(tab: BrowserTab) {
+  open_list(tab)
+  tab.click("Make a wish")
+}
+
+// Opens a new courtyard in the workshop.
+pub fn start_building(tab: BrowserTab) {
+  open_list(tab)
+  tab.click("Build a courtyard")
 }
 
 pub fn tap_at(tab: BrowserTab, x: F64, y: F64) {
@@ -73,16 +88,22 @@ pub fn tap_at(tab: BrowserTab, x: F64, y: F64) {
   tab.pointer_up()
 }
 
+// The stars in the verdict that's open, as in "2 stars".
+pub fn stars_given(tab: BrowserTab) -> Text { tab.name_of(css(".verdict .stars")) }
+
+pub fn leave_verdict_to_build(tab: BrowserTab) {
+  tab.click(css("dialog button", text: "Back to building"))
+}
+
 // Opens the list, and gives its count of stars.
 pub fn total_stars(tab: BrowserTab) -> Text {
-  tab.click(css(".place"))
+  open_list(tab)
   tab.texts(css(".total")).join("")
 }
 
 pub fn open_workshop() -> BrowserTab {
   tab = open_game()
-  tab.click(css(".place"))
-  tab.click("Build a courtyard")
+  start_building(tab)
   tab
 }
 
@@ -90,6 +111,8 @@ pub fn open_workshop() -> BrowserTab {
 pub fn own_courtyards(tab: BrowserTab) -> List<Text> { tab.texts(css(".own li")) }
 
 pub fn notice(tab: BrowserTab) -> Text { tab.texts(css(".notice")).join("") }
+
+pub fn pieces_listed(tab: BrowserTab) -> List<Text> { tab.texts(css("option"))[1..] }
 
 // The selected piece's numbers.
 pub fn numbers(tab: BrowserTab) -> List<Text> {
@@ -124,3 +147,21 @@ pub fn build_arch(tab: BrowserTab) {
   add_piece(tab, "sun", [800, 160])
   add_piece(tab, "moon", [600, 270])
 }
+
+// A link from its path on, which is what a tab is given to visit.
+pub fn address_in(link: Str) -> Text {
+  (site, some(fragment)) = link.cut('#') else panic("a link has a fragment")
+  expect site.starts_with("http") and site.ends_with("/")
+  "/#{fragment}"
+}
+
+pub fn copied_address(tab: BrowserTab) -> Text {
+  address_in(tab.copied() else panic("nothing was copied"))
+}
+
+pub fn copy_link(tab: BrowserTab) -> Text {
+  tab.click("Copy link")
+  copied_address(tab)
+}
+
+pub fn courtyard_at(address: Str) -> Clearable? { courtyard_in(try address.strip_prefix("/#")) }

@@ -1,6 +1,9 @@
 // What becomes of a hint, and of its cost, when the player begins again.
 import test_tabs { BrowserTab, css, wait }
-import ./helpers { choose, color_at, open_game, place, readings, shows_ball, tally, throw }
+import ./helpers {
+  aim_shown, choose, color_at, make_a_wish, open_game, open_list, place, shows_ball, stars_given,
+  tally, throw,
+}
 import ./rules/rehearsal { rehearse }
 import ./rules/wishing
 
@@ -15,7 +18,7 @@ const hinted = Shown { count: "1 throw", aim: "42° 68%", has_advice: true }
 fn shown(tab: BrowserTab) -> Shown {
   Shown {
     count: tally(tab)[2],
-    aim: readings(tab).join(" "),
+    aim: aim_shown(tab),
     has_advice: tab.has_text(css(".lesson"), "The ribbon shows the way."),
   }
 }
@@ -30,14 +33,8 @@ fn press_each(tab: BrowserTab, keys: Str) {
   for key in keys.words() { tab.press(key) }
 }
 
-// The verdict's stars, once a winning throw has had time to land.
-fn stars_given(tab: BrowserTab) -> Text {
-  wait(3s)
-  tab.name_of(css(".verdict .stars"))
-}
-
 fn stars_listed(tab: BrowserTab) -> Text {
-  tab.click(css(".place"))
+  open_list(tab)
   tab.name_of(css(".courtyards button:first-child .stars"))
 }
 
@@ -46,6 +43,7 @@ test "a hint and then starting over earns two stars" {
   press_each(tab, "h r")
   expect shown(tab) == hinted and shows_ribbon(tab)
   tab.press("space")
+  wait(3s)
   expect stars_given(tab) == "2 stars"
   expect tab.is_visible(
     "You cleared The Other Ball in 2 throws, counting the hint. It can be done in one."
@@ -58,7 +56,7 @@ test "a hint and then starting over earns two stars in Three Gongs too" {
   tab = open_game()
   choose(tab, "7. Three Gongs")
   press_each(tab, "h r space")
-  wait(2s)
+  wait(5s)
   expect stars_given(tab) == "2 stars"
   expect tab.is_visible(
     "You cleared Three Gongs in 2 throws, counting the hint. It can be done in one."
@@ -124,6 +122,7 @@ test "beginning again after clearing a courtyard drops the hint and its aim" {
 
   // The game can't know that these numbers came from the hint.
   throw(tab, 42, 68)
+  wait(3s)
   expect stars_given(tab) == "3 stars" and tab.is_visible("You cleared The Other Ball in 1 throw.")
 }
 
@@ -134,6 +133,7 @@ test "playing again with no hint keeps the aim, and a later hint counts in spite
   tab.click("Play again")
   expect shown(tab) == Shown { ..afresh, aim: "42° 68%" }
   press_each(tab, "h r space")
+  wait(3s)
   expect stars_given(tab) == "2 stars"
   tab.press("escape")
   expect stars_listed(tab) == "3 stars"
@@ -159,15 +159,10 @@ test "choosing the same courtyard, reloading and going on each leave the hint be
   expect shown(tab) == afresh
 }
 
-fn make_a_wish(tab: BrowserTab) {
-  tab.click(css(".place"))
-  tab.click("Make a wish")
-  wait(200ms)
-}
-
 test "a wish keeps its hint on starting over, and the next wish has none" {
   tab = open_game()
   make_a_wish(tab)
+  wait(200ms)
   title = place(tab)
   wish = wishing.wish(title[5..].to_int() else panic("a wish has a number"))
 
@@ -184,6 +179,7 @@ test "a wish keeps its hint on starting over, and the next wish has none" {
   expect ribbon.r < bare.r - 30
 
   make_a_wish(tab)
+  wait(200ms)
   expect place(tab) != title and shown(tab) == afresh
   expect color_at(tab, point.x, point.y).r > ribbon.r + 30
 }

@@ -1,5 +1,7 @@
 import test_tabs { css }
-import ./helpers { choose, numbers, open_game, open_workshop, point_at, readings, tally }
+import ./helpers {
+  choose, numbers, open_game, open_workshop, pieces_listed, point_at, readings, tally,
+}
 
 with test_tabs
 
@@ -96,7 +98,7 @@ test "typing a name is only typing" {
   tab.type("Name", "chrome harbor? fnt")
   for key in ["left", "delete"] { tab.press(key) }
   expect tab.value("Name") == "chrome harbor? fn" and tab.count(css("dialog")) == 0
-  expect tab.is_visible("Turn sound off") and tab.texts(css("option"))[1..] == ["1. Sun"]
+  expect tab.is_visible("Turn sound off") and pieces_listed(tab) == ["1. Sun"]
   expect numbers(tab) == ["700", "220"]
 }
 

@@ -1,11 +1,11 @@
 import json
 import test_tabs { BrowserTab, css, wait }
 import ./helpers {
-  add_piece, build_arch, choose, drag, numbers, open_game, open_workshop, own_courtyards, place,
-  readings, shows_moon, shows_sun, tally, tap_at, throw, total_stars,
+  add_piece, address_in, build_arch, choose, copy_link, courtyard_at, drag, leave_verdict_to_build,
+  numbers, open_game, open_list, open_workshop, own_courtyards, pieces_listed, place, readings,
+  set_number, shows_moon, shows_sun, stars_given, tally, tap_at, throw, total_stars,
 }
 import ./rules/draft { Draft }
-import ./rules/link { courtyard_in }
 import ./rules/samples
 
 with test_tabs
@@ -16,21 +16,6 @@ fn win_in_one(tab: BrowserTab) {
   wait(3s)
 }
 
-fn go_back(tab: BrowserTab) { tab.click(css("dialog button", text: "Back to building")) }
-
-// The link that's on the clipboard, from its path on.
-fn copied_address(tab: BrowserTab) -> Text {
-  link = tab.copied() else panic("nothing was copied")
-  (site, some(fragment)) = link.cut('#') else panic("a link has a fragment")
-  expect site.starts_with("http") and site.ends_with("/")
-  "/#{fragment}"
-}
-
-fn copy_link(tab: BrowserTab) -> Text {
-  tab.click("Copy link")
-  copied_address(tab)
-}
-
 test "a one-throw win earns a link for another browser, and no stars are saved in either" {
   set_time_limit(120s)
   maker = open_workshop()
@@ -38,9 +23,9 @@ test "a one-throw win earns a link for another browser, and no stars are saved i
   maker.type("Name", "The Other Ball")
   expect not maker.is_visible("Copy link")
   win_in_one(maker)
-  expect maker.name_of(css(".verdict .stars")) == "3 stars"
+  expect stars_given(maker) == "3 stars"
   link = copy_link(maker)
-  go_back(maker)
+  leave_verdict_to_build(maker)
   expect total_stars(maker) == "0 of 36 stars" and own_courtyards(maker) == ["The Other Ball"]
   maker.close()
 
@@ -50,7 +35,7 @@ test "a one-throw win earns a link for another browser, and no stars are saved i
   expect shows_sun(friend, 400.0, 260.0) and shows_sun(friend, 800.0, 160.0)
   for key in ["h", "r", "space"] { friend.press(key) }
   wait(3s)
-  expect friend.name_of(css(".verdict .stars")) == "2 stars" and not friend.is_visible("Copy link")
+  expect stars_given(friend) == "2 stars" and not friend.is_visible("Copy link")
   expect friend.is_visible(
     "You cleared The Other Ball in 2 throws, counting the hint. It can be done in one."
   )
@@ -64,7 +49,7 @@ test "the link is offered just while the courtyard is as it was won, and outlast
   build_arch(tab)
   win_in_one(tab)
   first_link = copy_link(tab)
-  go_back(tab)
+  leave_verdict_to_build(tab)
 
   drag(tab, (600.0, -270.0), (640.0, -270.0))
   expect numbers(tab) == ["640", "270"] and not tab.is_visible("Copy link")
@@ -82,7 +67,7 @@ test "the link is offered just while the courtyard is as it was won, and outlast
   tab.visit(copy_link(tab))
   expect place(tab) == name
 
-  tab.click(css(".place"))
+  open_list(tab)
   tab.click("Delete {name}")
   tab.click("Delete")
   tab.visit(first_link)
@@ -137,12 +122,12 @@ test "a link holds when and where the pebble was dropped, and a flipped pillar l
   throw_and_tap(tab)
 
   // Seven frames of 13 ticks, give or take one, have passed at the slow tempo.
-  courtyard = courtyard_in(copy_link(tab)[2..]) else panic("the link should open")
+  courtyard = courtyard_at(copy_link(tab)) else panic("the link should open")
   [tap] = courtyard.solution.throw.taps else panic("there was one pebble")
   expect (courtyard.solution.throw.aim.angle, courtyard.solution.throw.aim.power) == (40, 76)
   expect tap.x?.is_near(700.0, 1.0) == true and 78 <= tap.tick <= 104
 
-  go_back(tab)
+  leave_verdict_to_build(tab)
   tab.click("Flip")
   expect not tab.is_visible("Copy link")
   throw_and_tap(tab)
@@ -161,7 +146,7 @@ test "a link holds two pebbles from a throw's first tick in order, and its hint 
   wait(3s)
 
   link = copy_link(tab)
-  courtyard = courtyard_in(link[2..]) else panic("the link should open")
+  courtyard = courtyard_at(link) else panic("the link should open")
   [first, second] = courtyard.solution.throw.taps else panic("there were two pebbles")
   expect first.tick == 0 and first.x?.is_near(196.0, 1.0) == true
   expect second.tick == 0 and second.x?.is_near(1000.0, 1.0) == true
@@ -180,7 +165,7 @@ test "a saved win that squeezed through a slit keeps its pieces, and has no link
   tab.store_file("courtyards/slit", json.encode(saved))
   tab.reload()
   choose(tab, "My courtyard")
-  expect tab.texts(css("option"))[1..] == ["1. Real ramp", "2. Real pillar", "3. Sun"]
+  expect pieces_listed(tab) == ["1. Real ramp", "2. Real pillar", "3. Sun"]
   expect not tab.is_visible("Copy link")
 
   tab.click("Try it")
@@ -191,9 +176,9 @@ test "a saved win that squeezed through a slit keeps its pieces, and has no link
   expect not tab.is_visible("Copy link")
 
   tab.type("Selected piece", "3. Sun")
-  helpers.set_number(tab, "Across", 400)
+  set_number(tab, "Across", 400)
   win_in_one(tab)
-  expect courtyard_in(copy_link(tab)[2..]) is not none
+  expect courtyard_at(copy_link(tab)) is not none
 }
 
 data StubbornCopier {}
@@ -207,10 +192,10 @@ test "a link that the browser won't copy is shown" with Copier = StubbornCopier 
   add_piece(tab, "sun", [400, 260])
   win_in_one(tab)
   for is_in_dialog in [true, false] {
-    if not is_in_dialog { go_back(tab) }
+    if not is_in_dialog { leave_verdict_to_build(tab) }
     expect tab.count(css(".shown-link")) == 0
     tab.click("Copy link")
-    expect courtyard_in(tab.value(css(".shown-link input")).cut('#').1 else "") is not none
+    expect courtyard_at(address_in(tab.value(css(".shown-link input")))) is not none
     expect tab.is_focused(css(".shown-link input")) and not tab.is_visible("Link copied.")
   }
 }

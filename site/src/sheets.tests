@@ -1,5 +1,8 @@
 import test_tabs { BrowserTab, css, wait }
-import ./helpers { choose, open_game, place, tally, throw, total_stars }
+import ./helpers {
+  choose, make_a_wish, open_game, open_list, place, readings, stars_given, tally, throw,
+  total_stars,
+}
 
 with test_tabs
 
@@ -17,7 +20,7 @@ test "clearing a courtyard in one throw earns three stars, and leads to the next
   tab = open_game()
   clear_first_courtyard(tab, 0)
   expect tab.is_visible("You cleared The Other Ball in 1 throw.")
-  expect tab.name_of(css(".verdict .stars")) == "3 stars" and tab.count(css(".earned")) == 3
+  expect stars_given(tab) == "3 stars" and tab.count(css(".earned")) == 3
   tab.click("Next courtyard")
   expect place(tab) == "2. Empty Air" and tally(tab) == ["0/2 suns", "0/2 moons", "0 throws"]
 }
@@ -37,7 +40,7 @@ test "the verdict's praise and its stars go by the number of throws" {
 
   throw(tab, 42, 68)
   wait(3s)
-  expect tab.texts(css(".verdict h2")) == [words] and tab.name_of(css(".verdict .stars")) == stars
+  expect tab.texts(css(".verdict h2")) == [words] and stars_given(tab) == stars
 }
 
 test "with all twelve cleared in one throw, the game opens at the first, and lists 36 stars" {
@@ -54,12 +57,11 @@ test "the best score outlasts a worse one and a reload, which opens the first co
   expect tab.is_visible("You cleared The Other Ball in 2 throws. It can be done in one.")
   tab.click("Play again")
   clear_first_courtyard(tab, 3)
-  expect tab.name_of(css(".verdict .stars")) == "1 star"
+  expect stars_given(tab) == "1 star"
 
   tab.reload()
   expect place(tab) == "2. Empty Air"
-  tab.click(css(".place"))
-  expect tab.texts(css(".total")) == ["2 of 36 stars"]
+  expect total_stars(tab) == "2 of 36 stars"
   expect tab.count(css(".courtyards button:first-child .earned")) == 2
 }
 
@@ -70,8 +72,7 @@ test "starting over in the moment after a win keeps the score, and shows no verd
   tab.click("Start over")
   wait(3s)
   expect tab.count(css("dialog")) == 0 and tally(tab) == ["0/2 suns", "0/1 moons", "0 throws"]
-  tab.click(css(".place"))
-  expect tab.texts(css(".total")) == ["3 of 36 stars"]
+  expect total_stars(tab) == "3 of 36 stars"
 }
 
 test "there's still a way on after the verdict is dismissed" {
@@ -108,8 +109,7 @@ test "scores that can't be read are treated as none" {
 
 test "a wish can be cleared and played again, and leaves no score" {
   tab = open_game()
-  tab.click(css(".place"))
-  tab.click("Make a wish")
+  make_a_wish(tab)
   title = place(tab)
   tab.press("h")
   tab.click("Throw")
@@ -119,13 +119,13 @@ test "a wish can be cleared and played again, and leaves no score" {
   )
   tab.click("Play again")
   expect place(tab) == title and tally(tab) == ["0/2 suns", "0/2 moons", "0 throws"]
-  expect helpers.readings(tab) == ["30°", "45%"]
+  expect readings(tab) == ["30°", "45%"]
   expect tab.stored(:local, "scores") is none
 }
 
 test "a courtyard's plan puts what's in the reflection below the waterline" {
   tab = open_game()
-  tab.click(css(".place"))
+  open_list(tab)
   plan = ".courtyards button:nth-child(2)"
   expect tab.attribute(css("{plan} polygon"), "points") == "700,0 740,0 740,-340 700,-340"
   expect tab.attribute(css("{plan} circle[cx='420'][fill='#e2670f']"), "cy") == "275"

@@ -1,6 +1,6 @@
 import test_tabs { BrowserTab, open_tab, wait }
 import ./helpers {
-  choose, color_at, open_game, shows_ball, shows_moon, shows_sun, tally, tap_at, throw,
+  choose, color_at, open_game, point_at, shows_ball, shows_moon, shows_sun, tally, tap_at, throw,
 }
 
 with test_tabs
@@ -110,7 +110,7 @@ test "Space drops a pebble under the ball, wherever the pointer is" {
   tab = open_game()
   choose(tab, "12. The Bottom of the Well")
   throw(tab, 42, 76)
-  helpers.point_at(tab, 1120.0, -100.0)
+  point_at(tab, 1120.0, -100.0)
 
   // By now the ball is at about 330, so a splash there reaches the pillar that one at the paw
   // can't.

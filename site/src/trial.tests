@@ -1,7 +1,8 @@
 import json
 import test_tabs { BrowserTab, css, wait }
 import ./helpers {
-  build_arch, color_at, open_workshop, place, readings, shows_moon, shows_sun, tally, throw,
+  add_piece, build_arch, choose, color_at, leave_verdict_to_build, open_game, open_workshop, place,
+  readings, shows_ball, shows_moon, shows_sun, stars_given, start_building, tally, throw,
 }
 import ./rules/draft { Draft }
 import ./rules/samples { wedge }
@@ -29,12 +30,12 @@ test "a trial has no hint, earns no link for two throws, and leaves its last pat
   expect tally(tab) == ["0/2 suns", "0/1 moons", "1 throw"]
   throw(tab, 42, 68)
   wait(3s)
-  expect tab.name_of(css(".verdict .stars")) == "2 stars"
+  expect stars_given(tab) == "2 stars"
   expect tab.is_visible("You cleared My courtyard in 2 throws. Clear it in one throw to share it.")
   expect tab.texts(css("dialog button")) == ["Play again", "Back to building"]
 
   // The second throw's top is at (528, 281), and the first's is at (323, 168).
-  tab.click(css("dialog button", text: "Back to building"))
+  leave_verdict_to_build(tab)
   expect shows_path(tab, 528.0, 281.0) == (true, true)
   expect shows_path(tab, 323.0, 168.0) == (false, false)
   expect shows_sun(tab, 400.0, 260.0) and shows_sun(tab, 800.0, 160.0)
@@ -52,8 +53,7 @@ test "the path outlasts starting over and a trial with no throw, but not another
   tab.click("Back to building")
   expect shows_path(tab, 528.0, 281.0) == (true, true) and tab.is_enabled("Undo")
 
-  tab.click(css(".place"))
-  tab.click("Build a courtyard")
+  start_building(tab)
   expect shows_path(tab, 528.0, 281.0) == (false, false)
 }
 
@@ -62,18 +62,17 @@ test "a courtyard that's opened straight from another's trial shows none of that
   tab.click("Try it")
   throw(tab, 42, 68)
   wait(1500ms)
-  helpers.choose(tab, "2. Empty Air")
+  choose(tab, "2. Empty Air")
   throw(tab, 30, 45)
   wait(1s)
-  helpers.choose(tab, "My courtyard")
+  choose(tab, "My courtyard")
   expect shows_path(tab, 528.0, 281.0) == (true, true)
   expect shows_path(tab, 323.0, 168.0) == (false, false)
 
   tab.click("Try it")
   throw(tab, 42, 68)
   wait(1500ms)
-  tab.click(css(".place"))
-  tab.click("Build a courtyard")
+  start_building(tab)
   expect shows_path(tab, 528.0, 281.0) == (false, false)
 }
 
@@ -97,14 +96,14 @@ test "a trial's advice says what it lacks, or how to earn a link" {
 
 test "a ball that's jammed in a wedge stays in play until the fifteen seconds are up" {
   set_time_limit(120s)
-  tab = helpers.open_game()
+  tab = open_game()
   tab.store_file("courtyards/wedge", json.encode(Draft { started: Clock.now(), design: wedge }))
   wait(200ms)
-  helpers.choose(tab, "My courtyard")
+  choose(tab, "My courtyard")
   tab.click("Try it")
   throw(tab, 68, 78)
   wait(14s)
-  expect tab.is_visible("Call back") and helpers.shows_ball(tab, 414.0, 164.0)
+  expect tab.is_visible("Call back") and shows_ball(tab, 414.0, 164.0)
   wait(2s)
   expect tab.is_visible("Throw")
 }
@@ -120,7 +119,7 @@ test "a trial with no prizes is never cleared" {
 
 test "going on from a trial returns to the workshop, where no verdict follows" {
   tab = open_workshop()
-  helpers.add_piece(tab, "sun", [400, 260])
+  add_piece(tab, "sun", [400, 260])
   tab.click("Try it")
   throw(tab, 42, 68)
   wait(800ms)

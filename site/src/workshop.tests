@@ -1,6 +1,7 @@
 import test_tabs { BrowserTab, css, wait }
 import ./helpers {
-  choose, notice, open_game, open_workshop, own_courtyards, place, shows_moon, shows_sun,
+  choose, color_at, notice, open_game, open_list, open_workshop, own_courtyards, place, shows_moon,
+  shows_sun, start_building,
 }
 
 with test_tabs
@@ -17,7 +18,7 @@ test "what's built shows in the picture, and is there to reopen after a reload" 
   wait(200ms)
   expect place(tab) == "Workshop" and pebbles(tab) == "2" and tab.is_disabled("Undo")
   expect shows_sun(tab, 700.0, 220.0) and shows_moon(tab, 700.0, -220.0)
-  expect helpers.color_at(tab, 700.0, 120.0).r == 248
+  expect color_at(tab, 700.0, 120.0).r == 248
 }
 
 test "Undo takes back one change at a time, and a spell of typing is one" {
@@ -54,10 +55,9 @@ test "a thirteenth stone, a ninth prize and a 31st character are refused, and ad
 test "a courtyard is deleted only after asking, and leaves the others" {
   tab = open_workshop()
   tab.type("Name", "Older")
-  tab.click(css(".place"))
-  tab.click("Build a courtyard")
+  start_building(tab)
   expect tab.value("Name") == "" and tab.is_disabled("Undo")
-  tab.click(css(".place"))
+  open_list(tab)
   tab.click("Delete My courtyard")
   tab.click("Cancel")
   expect own_courtyards(tab) == ["Older", "My courtyard"]
@@ -66,7 +66,7 @@ test "a courtyard is deleted only after asking, and leaves the others" {
   tab.click("Delete")
   expect own_courtyards(tab) == ["Older"] and place(tab) == "1. The Other Ball"
   tab.reload()
-  tab.click(css(".place"))
+  open_list(tab)
   expect own_courtyards(tab) == ["Older"]
 }
 
@@ -80,12 +80,11 @@ test "two tabs that build at once keep each other's work" {
   expect first.value("Name") == "Shared" and first.is_disabled("Undo")
 
   first.click("2 pebbles")
-  second.click(css(".place"))
-  second.click("Build a courtyard")
+  start_building(second)
   second.click("Add a sun")
   first.click("Undo")
   wait(200ms)
   expect second.is_enabled("Undo")
-  second.click(css(".place"))
+  open_list(second)
   expect own_courtyards(second) == ["Shared", "My courtyard"] and pebbles(first) == "1"
 }

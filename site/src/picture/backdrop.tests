@@ -1,5 +1,5 @@
-import test_tabs { BrowserTab, TestColor, css, wait }
-import ../helpers { choose, color_at, is_marble, open_game }
+import test_tabs { BrowserTab, TestColor, wait }
+import ../helpers { choose, color_at, is_marble, make_a_wish, open_game }
 import ../rules/courtyards
 import ../rules/place { Place }
 import ../rules/shape { Shape }
@@ -78,8 +78,7 @@ test "each wish has its own stones drawn, on a screen of any size" {
   set_time_limit(120s)
   tab = open_game()
   for (across, down) in [(1280, 800), (1920, 1080), (1024, 700)] {
-    tab.click(css(".place"))
-    tab.click("Make a wish")
+    make_a_wish(tab)
     number = helpers.place(tab).strip_prefix("Wish ")?.to_int() else panic("this should be a wish")
     expect misplaced(tab, Place.wished(number).courtyard()) == []
     tab.resize(across + 100, down + 100)
