@@ -46,7 +46,7 @@ test "a near miss's aim comes back without its prizes, and outlasts a reload" {
   expect aim_on_choosing(tab, "7. Three Gongs") == "25° 60%"
 }
 
-test "a throw that's called back counts, and moving the sliders doesn't" {
+test "a throw that's called back is remembered, and moving the sliders isn't" {
   tab = open_game()
   throw(tab, 60, 40)
   wait(4s)
@@ -61,7 +61,7 @@ test "a throw that's called back counts, and moving the sliders doesn't" {
   expect aim_shown(tab) == "20° 30%"
 }
 
-test "a drag counts if it throws, and not if the ball is away or it's called off" {
+test "a drag's aim is remembered if it throws, and not if the ball is away or it's called off" {
   tab = open_game()
   drag(tab, (196.0, 132.0), (356.0, 252.0))
   drag(tab, (196.0, 132.0), (500.0, 132.0))
@@ -165,7 +165,7 @@ test "a throw of my own is remembered, even with a hint during it" {
   expect aim_on_choosing(tab, "1. The Other Ball") == "60° 40%"
 }
 
-test "a hint that's nudged by one step isn't remembered either" {
+test "a throw that's one step from the hint's aim isn't remembered" {
   tab = open_game()
   has_thrown = each(true, false)
   if has_thrown {

@@ -23,7 +23,7 @@ test "the picture and the controls fit each kind of screen, and don't overlap" {
   expect_play_to_fit(tab)
 }
 
-test "so do a trial's, whose name is as wide as can be" {
+test "a trial's picture and controls fit each kind of screen, with a name as wide as can be" {
   tab = open_touch_screen()
   start_building(tab)
   tab.paste("Name", "W".repeat(30))
@@ -53,7 +53,7 @@ test "no run of clicks and keys breaks the page" {
   open_game().run_random_steps(60)
 }
 
-test "nor does one that starts in the workshop" {
+test "no run of clicks and keys that starts in the workshop breaks the page" {
   set_time_limit(120s)
   tab = open_workshop()
   for button in ["Add a ramp", "Add a sun"] { tab.click(button) }

@@ -117,7 +117,7 @@ test "a save that arrives after the deletion doesn't bring a courtyard or its ai
   expect_gone([first, second])
 }
 
-test "the news waits in a hidden tab, and goes when another courtyard is chosen" {
+test "the news of a deletion waits in a hidden tab, and goes when another courtyard is chosen" {
   set_time_limit(120s)
   (first, second) = open_two_tabs()
   first.store(:local, "scores", `{"fewest_throws": {"The Other Ball": 1}}`)

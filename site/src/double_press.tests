@@ -61,7 +61,7 @@ test "wherever a press leaves a screen, a quick second one spends no throw and n
   }
 }
 
-test "a press that comes later, or somewhere else, does throw" {
+test "after a press leaves a cleared courtyard, one that's later or somewhere else throws" {
   screen = each(Screen.verdict, Screen.cleared)
   is_later = each(false, true)
   tab = open_game()
@@ -120,7 +120,7 @@ test "Space twice on Close spends no pebble" {
   expect tab.count(css("dialog")) == 0 and tally(tab)[3] == "1 pebble"
 }
 
-test "a key twice on Throw still drops a pebble" {
+test "Space or Enter twice on Throw drops a pebble, where there's one to drop" {
   tab = open_game()
   choose(tab, "8. The Pebble")
   tab.focus("Throw")
@@ -167,7 +167,7 @@ test "wherever a key leaves a screen, that key again at once spends no throw and
 }
 
 // Outside a dialog, Space presses a button only in the workshop.
-test "nor does it after Go on or Try it" {
+test "a doubled key on Go on or Try it spends no throw and no pebble" {
   tab = open_game()
   _ = show(tab, :cleared)
   expect_second_is_free(tab, "Go on", "enter")
@@ -180,7 +180,7 @@ test "nor does it after Go on or Try it" {
 
 type Play = ready | flying | flying_with_a_pebble
 
-test "nor does it on whichever control a dialog gives the focus back to" {
+test "a doubled key on Close spends nothing, whichever control gets the focus back" {
   set_time_limit(120s)
   (key, play) = (each("space", "enter"), each(Play.all))
   tab = open_game()
@@ -202,7 +202,7 @@ test "nor does it on whichever control a dialog gives the focus back to" {
   }
 }
 
-test "the half second runs from when Space is let go, and another key isn't held back" {
+test "a doubled Space is timed from when the first is let go, and another key isn't held back" {
   tab = open_game()
   tab.press("?")
   tab.focus("Close")

@@ -22,7 +22,12 @@ pub fn is_ball_red(seen: TestColor) -> Bool { is_near(seen, (227, 52, 47)) }
 pub fn is_sun_gold(seen: TestColor) -> Bool { is_near(seen, (255, 194, 31)) }
 pub fn is_moon_white(seen: TestColor) -> Bool { is_near(seen, (244, 248, 255)) }
 
-// A reflected stone is pale where it's solid, and hardly shows where it's blurred.
+// The plain body of a reflected stone, or its lit face.
+fn is_marble_face(seen: TestColor) -> Bool {
+  is_near(seen, (159, 227, 220)) or is_near(seen, (226, 255, 248))
+}
+
+// Any part of a reflected stone is this pale where it's solid, and none is where it's blurred.
 pub fn is_marble(seen: TestColor) -> Bool { seen.r + seen.g + seen.b > 470 }
 
 // The ball's red, the cream of its seams, or a blend of the two.
@@ -33,6 +38,11 @@ pub fn is_ball_or_seam(seen: TestColor) -> Bool {
 
 pub fn shows_ball(tab: BrowserTab, x: F64, y: F64) -> Bool { is_ball_red(color_at(tab, x, y)) }
 pub fn shows_sun(tab: BrowserTab, x: F64, y: F64) -> Bool { is_sun_gold(color_at(tab, x, y)) }
+pub fn shows_marble(tab: BrowserTab, x: F64, y: F64) -> Bool { is_marble(color_at(tab, x, y)) }
+
+pub fn shows_marble_face(tab: BrowserTab, x: F64, y: F64) -> Bool {
+  is_marble_face(color_at(tab, x, y))
+}
 
 // This looks at the thick of the crescent.
 pub fn shows_moon(tab: BrowserTab, x: F64, y: F64) -> Bool {

@@ -52,7 +52,7 @@ test "a hint and then starting over earns two stars" {
   expect stars_listed(tab) == "2 stars"
 }
 
-test "a hint and then starting over earns two stars in Three Gongs too" {
+test "a hint and then starting over earns two stars in Three Gongs" {
   tab = open_game()
   choose(tab, "7. Three Gongs")
   press_each(tab, "h r space")

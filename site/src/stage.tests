@@ -1,6 +1,7 @@
 import test_tabs { BrowserTab, open_tab, wait }
 import ./helpers {
-  choose, color_at, open_game, point_at, shows_ball, shows_moon, shows_sun, tally, tap_at, throw,
+  choose, color_at, open_game, point_at, shows_ball, shows_marble, shows_marble_face, shows_moon,
+  shows_sun, tally, tap_at, throw,
 }
 
 with test_tabs
@@ -88,22 +89,19 @@ test "the two balls are still mirror images as they fade after a call back" {
   expect red.all(((above, below)) => (above.r - below.r).abs() + (above.g - below.g).abs() < 60)
 }
 
-// A reflected stone is pale where it's solid, and hardly shows where it's blurred.
-fn shows_marble(tab: BrowserTab, x: F64, y: F64) -> Bool { color_at(tab, x, y).g > 200 }
-
 test "a pebble blurs the pillar under it for a moment, and leaves the one that's out of reach" {
   tab = open_game()
   choose(tab, "12. The Bottom of the Well")
   throw(tab, 85, 60)
-  expect shows_marble(tab, 440.0, -300.0) and shows_marble(tab, 1120.0, -300.0)
+  expect shows_marble_face(tab, 440.0, -300.0) and shows_marble_face(tab, 1120.0, -300.0)
 
   tap_at(tab, 600.0, -100.0)
   wait(500ms)
-  expect not shows_marble(tab, 440.0, -300.0) and shows_marble(tab, 1120.0, -300.0)
+  expect not shows_marble(tab, 440.0, -300.0) and shows_marble_face(tab, 1120.0, -300.0)
   expect tally(tab)[3] == "1 pebble"
 
   wait(5s)
-  expect shows_marble(tab, 440.0, -300.0) and tally(tab)[3] == "2 pebbles"
+  expect shows_marble_face(tab, 440.0, -300.0) and tally(tab)[3] == "2 pebbles"
 }
 
 test "Space drops a pebble under the ball, wherever the pointer is" {
@@ -117,7 +115,7 @@ test "Space drops a pebble under the ball, wherever the pointer is" {
   wait(400ms)
   tab.press("space")
   wait(400ms)
-  expect not shows_marble(tab, 440.0, -300.0) and shows_marble(tab, 1120.0, -300.0)
+  expect not shows_marble(tab, 440.0, -300.0) and shows_marble_face(tab, 1120.0, -300.0)
 }
 
 test "a blur is drawn up to the edge of the splash, and no further" {
@@ -128,15 +126,15 @@ test "a blur is drawn up to the edge of the splash, and no further" {
   wait(500ms)
 
   // These are on the pale upper face of the bridge, which drops by one unit in twenty.
-  faces = [705.0, 715.0, 1085.0, 1095.0].map(x => shows_marble(tab, x, 2.5 - 230.0 + x / 20.0))
-  expect faces == [true, false, false, true]
+  for x in [705.0, 1095.0] { expect shows_marble_face(tab, x, 2.5 - 230.0 + x / 20.0) }
+  for x in [715.0, 1085.0] { expect not shows_marble(tab, x, 2.5 - 230.0 + x / 20.0) }
 }
 
 test "a drip blurs both of the walls beside it" {
   tab = open_game()
   choose(tab, "10. The Leaking Roof")
   wait(3500ms)
-  expect shows_marble(tab, 600.0, -200.0) and shows_marble(tab, 800.0, -200.0)
+  expect shows_marble_face(tab, 600.0, -200.0) and shows_marble_face(tab, 800.0, -200.0)
   wait(1s)
   expect not shows_marble(tab, 600.0, -200.0) and not shows_marble(tab, 800.0, -200.0)
 }

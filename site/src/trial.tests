@@ -42,7 +42,7 @@ test "a trial has no hint, earns no link for two throws, and leaves its last pat
   expect shows_moon(tab, 600.0, -270.0) and tab.stored(:local, "scores") is none
 }
 
-test "the path outlasts starting over and a trial with no throw, but not another courtyard" {
+test "a trial's path outlasts starting over and a trial with no throw, but not another courtyard" {
   tab = open_workshop()
   tab.click("1 pebble")
   tab.press("t")

@@ -1,5 +1,5 @@
 import test_tabs { BrowserTab, TestColor, wait }
-import ../helpers { choose, color_at, is_marble, make_a_wish, open_game }
+import ../helpers { choose, color_at, make_a_wish, open_game, shows_marble }
 import ../rules/courtyards
 import ../rules/place { Place }
 import ../rules/shape { Shape }
@@ -28,7 +28,7 @@ fn is_sandstone(seen: TestColor) -> Bool { seen.g < 135 and seen.r + seen.g + se
 fn shows_stone(tab: BrowserTab, world: World, point: Vector) -> Bool {
   match world {
     :courtyard => is_sandstone(color_at(tab, point.x, point.y))
-    :reflection => is_marble(color_at(tab, point.x, -point.y))
+    :reflection => shows_marble(tab, point.x, -point.y)
   }
 }
 

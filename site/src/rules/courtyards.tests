@@ -1,7 +1,9 @@
 import ./ball { radius }
+import ./depths { depth_in_solid_stone }
 import ./flight { Event, longest_ticks }
 import ./rehearsal { rehearse }
 import ./round { Round }
+import ./samples { OneOfTwelve }
 import ./stone { Stone }
 
 test "one throw clears each courtyard" {
@@ -71,21 +73,23 @@ test "the narrow blur lets a ball out through the moon cage's floor, which no sp
   expect x.is_near(667.0, 1.0)
 }
 
-type Place = Int where 0 <= it < 12
 data Pebble { tick: u8, across: u8 }
 
 // A harm that the rule for one stone can't rule out: that a fast or squeezed ball ends up in one.
-test "a throw ends, and its center is never in a real stone or in a reflected one that's calm" (
-  place: Place,
+test "a throw in any of the twelve ends, and is never more than one unit inside a solid stone" (
+  index: OneOfTwelve,
   aim: Aim,
   pebble: Pebble,
 ) {
-  var round = Round(all[place])
+  var round = Round(all[index])
   expect round.throw(aim)
   for tick in 0..longest_ticks {
     if tick == Int(pebble.tick) * 2 { _ = round.drop_pebble(F64(pebble.across) * 4.7) }
     _ = round.tick()
     if not round.is_flying() { return }
+    expect depth_in_solid_stone(round) <= 1.0
+
+    // The water over its center counts too, even if it's blurred where the ball touches.
     center = round.ball().position
     for stone in round.courtyard.stones {
       if stone.world == :reflection and not round.water.is_calm(center.x) { continue }

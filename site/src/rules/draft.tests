@@ -24,7 +24,7 @@ test "there's no link before a win, or once a piece or the number of pebbles dif
   for change in changes { expect won_and_then([change]).challenge() is none }
 }
 
-test "the link is back when things are as they were, in any order and under any name" {
+test "a link is offered again once the pieces are as they were won, whatever their order or name" {
   draft =
     won_and_then([:remove(0), :choose_pebbles(0), :add(pillar), :choose_pebbles(1), :rename("New")])
   challenge = draft.challenge() else panic("it should have a link")

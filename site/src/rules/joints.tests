@@ -8,6 +8,7 @@ import ./courtyards
 import ./design { Design }
 import ./piece { Form, Piece }
 import ./rehearsal { Rehearsal, rehearse }
+import ./samples { OneOfTwelve }
 import ./stone { Stone, gong, pillar, ramp }
 import ./vector { Vector, at }
 import ./water { Water }
@@ -112,10 +113,8 @@ fn after_each_in_order(arriving: Ball, stones: [Stone]) -> Ball {
   ball
 }
 
-type Index = Int where 0 <= it < 12
-
 test "a ball that touches one stone at a time goes exactly as it always did" (
-  index: Index,
+  index: OneOfTwelve,
   aim: Aim,
 ) {
   stones = courtyards.all[index].stones + [ledge(:courtyard)]

@@ -2,13 +2,13 @@
 import random
 import ./aim { Aim }
 import ./courtyard { Solution }
+import ./depths { depth_in_solid_stone }
 import ./design { Design }
 import ./link { Challenge, courtyard_in }
 import ./piece { Form, Piece, ramp_between }
 import ./rehearsal { Rehearsal, rehearse }
 import ./round { Round }
 import ./samples { real, slit, wedge }
-import ./shape { Shape }
 import ./throw { Throw }
 import ./vector { Vector, at }
 import ./world { World }
@@ -66,49 +66,16 @@ test "a gap of 30 is wide enough, and its link opens" {
     is not none
 }
 
-// The point of a shape that's nearest to `center`. This doesn't use the game's own contacts.
-fn nearest_point(shape: Shape, center: Vector) -> Vector {
-  match shape {
-    :disc(middle, size) => middle + (center - middle).unit() * min(size, middle.distance_to(center))
-    :polygon(corners) => {
-      var nearest = corners[0], is_inside = true
-      for i, from in corners {
-        (along, out) = (corners[(i + 1) % corners.size] - from, center - from)
-        if along.x * out.y < along.y * out.x { is_inside = false }
-        point = from + along * (out.dot(along) / along.dot(along)).clamp(0.0, 1.0)
-        if point.distance_to(center) < nearest.distance_to(center) { nearest = point }
-      }
-
-      if is_inside { center } else { nearest }
-    }
-  }
-}
-
-// How far the ball is inside the solid stone that it's furthest inside.
-fn depth_in(round: Round) -> F64 {
-  center = round.ball().position
-  var deepest = 0.0
-  for stone in round.courtyard.stones {
-    point = nearest_point(stone.shape, center)
-    depth = 13.0 - point.distance_to(center)
-    if depth > deepest and (stone.world == :courtyard or round.water.is_calm(point.x)) {
-      deepest = depth
-    }
-  }
-
-  deepest
-}
-
 // Throws with pebbles dropped at random, checks each tick, and gives the ball's path.
 fn checked_path(design: Design, aim: Aim, edit dice: random.Rng) -> List<Vector> {
   var round = Round(design.courtyard()), path = List<Vector>()
-  expect round.throw(aim) and depth_in(round) == 0.0
+  expect round.throw(aim) and depth_in_solid_stone(round) == 0.0
   while round.is_flying() {
     from = round.ball().position
     path.push(from)
     if dice.below(400) == 0 { _ = round.drop_pebble(from.x + F64(dice.between(-200, 200))) }
     _ = round.tick()
-    expect depth_in(round) <= 1.0 and round.ball().position.distance_to(from) < 5.0
+    expect depth_in_solid_stone(round) <= 1.0 and round.ball().position.distance_to(from) < 5.0
   }
 
   path

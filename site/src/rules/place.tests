@@ -4,14 +4,15 @@ import ./aim { Aim }
 import ./ball { Ball, radius, ticks_a_second }
 import ./bounce { deflect }
 import ./courtyard { ledge }
+import ./depths { depth_in_solid_stone }
 import ./round { Round }
+import ./samples { OneOfTwelve }
 import ./stone { Stone }
 import ./vector { Vector, at }
 import ./water { Water }
 
-type Index = Int where 0 <= it < 12
 type Number = Int where 1 <= it <= 9999
-type AnyPlace = listed(Index) | wished(Number)
+type AnyPlace = listed(OneOfTwelve) | wished(Number)
 
 fn courtyard_at(place: AnyPlace) -> Courtyard {
   match place {
@@ -99,7 +100,7 @@ data Pebble { tick: u8, offset: i8 }
 
 // A blur that closed over a ball would fling it out of the stone, and a stone that failed to act
 // would let it sink in.
-test "the ball never jumps, and never sinks into a stone that's shown solid" (
+test "in the twelve or a wish, the ball never jumps, or is over one unit inside a solid stone" (
   place: AnyPlace,
   aim: Aim,
   delay: u8,
@@ -107,7 +108,6 @@ test "the ball never jumps, and never sinks into a stone that's shown solid" (
 ) {
   set_time_limit(120s)
   var round = Round(Courtyard { ..courtyard_at(place), pebbles_a_throw: 2 })
-  stones = round.courtyard.stones + [ledge(:courtyard)]
   for _ in 0..Int(delay) * 4 { _ = round.tick() }
   expect round.throw(aim)
 
@@ -124,11 +124,6 @@ test "the ball never jumps, and never sinks into a stone that's shown solid" (
     center = round.ball().position
     expect center.distance_to(before.position)
       < before.velocity.length() / F64(ticks_a_second) + 1.0
-    for stone in stones {
-      contact = stone.shape.contact(center, radius) else continue
-      if stone.world == :courtyard or round.water.is_calm(contact.point.x) {
-        expect contact.depth < 2.0
-      }
-    }
+    expect depth_in_solid_stone(round) <= 1.0
   }
 }

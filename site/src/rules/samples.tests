@@ -1,10 +1,13 @@
-// Built courtyards for tests, and links that are written by hand.
+// Courtyards for tests, and links that are written by hand.
 import codec
 import ./aim { Aim }
 import ./design { Design }
 import ./link { Challenge }
 import ./piece { Form, Piece }
 import ./throw { Tap, Throw }
+
+// A position in the list of courtyards.
+pub type OneOfTwelve = Int where 0 <= it < 12
 
 pub fn real(form: Form) -> Piece { Piece { world: :courtyard, form } }
 pub fn reflected(form: Form) -> Piece { Piece { world: :reflection, form } }
