@@ -3,8 +3,8 @@ import router
 import widgets/toasts
 import ./drafts
 import ./game
-import ./progress
 import ./rules/link
+import ./saved_scores
 
 task follow_address {
   restart on router.fragment()
@@ -25,7 +25,7 @@ fn open(fragment: Str) -> Bool {
   claim never uses drafts.save
   claim never uses drafts.delete
   claim never uses drafts.erase
-  claim never uses progress.record
+  claim never uses saved_scores.record
 
   if link.courtyard_in(fragment) is some(courtyard) {
     game.enter(:linked(courtyard))

@@ -1,11 +1,11 @@
 import widgets/dialog { ConfirmDialog }
 import widgets/toasts { ToastList }
 import widgets/tooltips { Tooltips }
-import ./aims
 import ./bars { BottomBar, TopBar }
 import ./bench { Bench }
 import ./game
 import ./keys
+import ./saved_aims
 import ./sharing { BrowserCopier, Copier }
 import ./sheets { OpenSheet }
 import ./stage { Stage }
@@ -13,7 +13,7 @@ import ./stage { Stage }
 with Copier = BrowserCopier {}
 
 // Nothing but a throw has an aim remembered.
-claim never uses aims.remember except [game.throw]
+claim never uses saved_aims.remember except [game.throw]
 
 view Page() {
   <main class="dark" class.building={game.is_building} on.keydown={keys.press(event)}>

@@ -1,6 +1,6 @@
 // The bars above and below the picture.
 import icons { Icon }
-import ./aiming
+import ./current_aim
 import ./double_press { GuardedButton, Stake }
 import ./game
 import ./rules/aim { Aim, least_angle, least_power, most_angle, most_power }
@@ -101,7 +101,7 @@ pub view BottomBar() {
 }
 
 view AimSliders() {
-  live aim = aiming.aim
+  live aim = current_aim.shown
 
   // A slider that has the focus keeps the arrow keys.
   <div class="sliders" on.keydown={if event.key.starts_with("Arrow") { event.stop_propagation() }}>
@@ -113,7 +113,7 @@ view AimSliders() {
         min={least_angle}
         max={most_angle}
         value={@aim.angle}
-        on.input={aiming.set(Aim { ..@aim, angle: value })}
+        on.input={current_aim.set(Aim { ..@aim, angle: value })}
       />
       <span class="reading">"{@aim.angle}°"</span>
     </div>
@@ -125,7 +125,7 @@ view AimSliders() {
         min={least_power}
         max={most_power}
         value={@aim.power}
-        on.input={aiming.set(Aim { ..@aim, power: value })}
+        on.input={current_aim.set(Aim { ..@aim, power: value })}
       />
       <span class="reading">"{@aim.power}%"</span>
     </div>

@@ -1,13 +1,13 @@
 // All that happens when one of the player's courtyards is deleted, in this tab or in another.
 import widgets/toasts
-import ./aims
 import ./drafts
 import ./game
+import ./saved_aims
 import ./workshop
 
 pub fn delete(id: Str) {
   drafts.delete(id)
-  aims.forget(id)
+  saved_aims.forget(id)
   if workshop.is_showing(id) { leave() }
 }
 
@@ -38,11 +38,11 @@ task tell_of_deletion {
 
 // Another tab may save a courtyard, or throw in it, just before it hears that it's been deleted.
 live late_drafts = drafts.stored_ids.filter(id => drafts.is_deleted(id))
-live late_aims = aims.last.own.keys().filter(id => drafts.is_deleted(id))
+live late_aims = saved_aims.book.own.keys().filter(id => drafts.is_deleted(id))
 
 task sweep_up {
   restart on @late_drafts, @late_aims
 
   for id in copy @late_drafts { drafts.erase(id) }
-  for id in copy @late_aims { aims.forget(id) }
+  for id in copy @late_aims { saved_aims.forget(id) }
 }

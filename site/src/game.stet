@@ -1,11 +1,9 @@
 // The state of play, and all that the player can do to it.
 import ./address
-import ./aiming
-import ./aims
+import ./current_aim
 import ./drafts
 import ./picture/effects { Effect }
 import ./pointer
-import ./progress
 import ./rules/aim { Aim }
 import ./rules/ball { ticks_a_second }
 import ./rules/flight { Event }
@@ -15,6 +13,8 @@ import ./rules/round { Round }
 import ./rules/scores { Throws }
 import ./rules/throw { Tap, Throw }
 import ./rules/vector { Vector }
+import ./saved_aims
+import ./saved_scores
 import ./sounds
 import ./trial
 
@@ -47,10 +47,10 @@ pub live is_trial = @place is :trial(_, _)
 pub live can_drop_pebble = @round.is_flying() and @round.pebbles_left > 0
 
 // Where the game opens, unless a link says otherwise.
-pub fn usual_place() -> Place { :listed(progress.first_uncleared else 0) }
+pub fn usual_place() -> Place { :listed(saved_scores.first_uncleared else 0) }
 
 // The first courtyard is there from the start, and isn't entered.
-task take_first_aim { aiming.set(@place.opening_aim(aims.last)) }
+task take_first_aim { current_aim.set(@place.opening_aim(saved_aims.book)) }
 
 // Goes where the player has chosen, after which a reload no longer opens a link.
 pub fn go_to(place: Place) {
@@ -60,15 +60,15 @@ pub fn go_to(place: Place) {
 
 pub fn enter(place: Place) {
   claim @round.throws == 0 and not @round.is_hinted and @hint is none
-  claim aiming.aim == place.opening_aim(old aims.last)
-  claim if place is :wished(_) | :linked(_) { aiming.aim == Aim { angle: 30, power: 45 } }
+  claim current_aim.shown == place.opening_aim(old saved_aims.book)
+  claim if place is :wished(_) | :linked(_) { current_aim.shown == Aim { angle: 30, power: 45 } }
   claim if place is :linked(courtyard) { identical(@round.courtyard, courtyard) }
 
-  opening = place.opening_aim(aims.last)
+  opening = place.opening_aim(saved_aims.book)
   begin(Round(place.courtyard()))
   @place = place
   @visits += 1
-  aiming.set(opening)
+  current_aim.set(opening)
 }
 
 // The aim is kept, since it's often nearly right, unless it may have come from a hint that's no
@@ -77,12 +77,12 @@ pub fn start_over() {
   claim identical(@round, (old @round).started_over())
   claim @round.is_hinted or @hint is none
   claim if (old @round).is_hinted and not @round.is_hinted {
-    aiming.aim == Aim { angle: 30, power: 45 }
+    current_aim.shown == Aim { angle: 30, power: 45 }
   }
 
   had_hint = @round.is_hinted
   begin(@round.started_over())
-  if had_hint and not @round.is_hinted { aiming.set(Aim {}) }
+  if had_hint and not @round.is_hinted { current_aim.set(Aim {}) }
 }
 
 // Ends the round that's being played, while `place` is still that round's, and begins this one.
@@ -114,19 +114,20 @@ pub fn close_sheet() { @sheet = none }
 // Aims a throw that would clear the courtyard, and shows its whole path.
 pub fn ask_for_hint() {
   // Unless the hint is counted, nothing is shown and the aim stays as it was.
-  claim @round.is_hinted or (identical(@hint, old @hint) and aiming.aim == old aiming.aim)
+  claim @round.is_hinted
+    or (identical(@hint, old @hint) and current_aim.shown == old current_aim.shown)
 
   // The hint is the courtyard's own throw, and a trial has none.
   spec solution = (old @round).courtyard.solution
   claim if old @place is :trial(_, _) { identical(@round, old @round) }
   claim if old @place is not :trial(_, _) and not (old @round).is_won() {
-    aiming.aim == solution.throw.aim
+    current_aim.shown == solution.throw.aim
       and identical(@hint, some(rehearse(@round.courtyard, solution)))
   }
 
   if @round.is_won() or @is_trial { return }
   @round.take_hint()
-  aiming.set(@round.courtyard.solution.throw.aim)
+  current_aim.set(@round.courtyard.solution.throw.aim)
   @hint = rehearse(@round.courtyard, @round.courtyard.solution)
 }
 
@@ -134,11 +135,11 @@ pub fn throw() {
   // Remembering an aim is no change to a courtyard of the player's own.
   claim never uses drafts.save
 
-  chosen = aiming.aim
-  aiming.let_go()
+  chosen = current_aim.shown
+  current_aim.let_go()
   if not @round.throw(chosen) { return }
-  aiming.set(chosen)
-  if not @round.is_hinted { aims.remember(chosen) }
+  current_aim.set(chosen)
+  if not @round.is_hinted { saved_aims.remember(chosen) }
   @latest_throw = Throw { aim: chosen }
   @trail = []
   sounds.play_throw()
@@ -153,7 +154,7 @@ pub fn drop_pebble(x: F64) {
 pub fn drop_pebble_under_ball() { drop_pebble(@round.ball().position.x) }
 
 pub fn call_back() {
-  aiming.let_go()
+  current_aim.let_go()
   @round.call_back()
 }
 
@@ -195,7 +196,7 @@ fn announce(event: Event) {
 fn win() {
   throws = Throws.of(@round.throws) else panic("a prize is only collected by a throw")
   match @place {
-    :listed(_) => progress.record(@round.courtyard.name, throws)
+    :listed(_) => saved_scores.record(@round.courtyard.name, throws)
     :trial(_, design) => trial.win(design)
     else => {}
   }

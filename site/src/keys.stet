@@ -1,6 +1,6 @@
 // Playing by the keyboard. One list feeds both the keys and the help.
 import widgets/shortcuts { Command, Listener }
-import ./aiming
+import ./current_aim
 import ./double_press
 import ./dragging
 import ./game
@@ -76,7 +76,7 @@ pub fn press(event: KeyEvent) {
   if double_press.is_second_key(event) and order == :act { return }
   match order {
     :act => if game.can_drop_pebble { game.drop_pebble_under_ball() } else { game.throw() }
-    :nudge(angle, power) => aiming.set(aiming.aim.nudged(angle, power))
+    :nudge(angle, power) => current_aim.set(current_aim.shown.nudged(angle, power))
     :call_back => game.call_back()
     :hint => game.ask_for_hint()
     :start_over => game.start_over()

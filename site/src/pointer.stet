@@ -1,5 +1,5 @@
 // What the pointer does on the picture: it drags a piece, drops a pebble or aims a throw.
-import ./aiming
+import ./current_aim
 import ./double_press
 import ./dragging
 import ./game
@@ -15,30 +15,30 @@ pub fn press(event: PointerEvent) {
     // A browser can give the canvas a touch that's just outside it.
     game.drop_pebble(point.x.clamp(0.0, width))
   } else {
-    aiming.take_hold(event.id, point)
+    current_aim.take_hold(event.id, point)
   }
 }
 
 pub fn move(event: PointerEvent) {
   dragging.move(event.id, point_of(event))
-  aiming.move(event.id, point_of(event))
+  current_aim.move(event.id, point_of(event))
 }
 
 pub fn cancel(event: PointerEvent) {
   dragging.cancel(event.id)
-  aiming.let_go()
+  current_aim.let_go()
 }
 
 pub fn release(event: PointerEvent) {
   dragging.release(event.id)
-  if not aiming.is_held_by(event.id) { return }
-  if aiming.is_calling_off { aiming.let_go() } else { game.throw() }
+  if not current_aim.is_held_by(event.id) { return }
+  if current_aim.is_calling_off { current_aim.let_go() } else { game.throw() }
 }
 
 // Calls off any drag, of a piece or of the aim.
 pub fn let_go() {
   dragging.let_go()
-  aiming.let_go()
+  current_aim.let_go()
 }
 
 // A button that's let go in another window is never reported.

@@ -8,11 +8,11 @@ import ./drafts
 import ./game
 import ./keys
 import ./plan { Plan }
-import ./progress
 import ./rules/courtyards
 import ./rules/design { Design }
 import ./rules/place { Place }
 import ./rules/scores { stars_for }
+import ./saved_scores
 import ./sharing { CopyLink }
 import ./workshop
 
@@ -78,7 +78,7 @@ view Chooser() {
     <div class="stack">
       <div class="row">
         <h2>"Courtyards"</h2>
-        <span class="total">"{progress.total_stars} of {3 * courtyards.all.size} stars"</span>
+        <span class="total">"{saved_scores.total_stars} of {3 * courtyards.all.size} stars"</span>
         <CloseButton/>
       </div>
       <div class="courtyards">
@@ -92,7 +92,7 @@ view Chooser() {
           >
             <Plan courtyard={courtyard}/>
             <span>{place.title(courtyard.name)}</span>
-            <Stars count={progress.scores.stars(courtyard.name)}/>
+            <Stars count={saved_scores.best.stars(courtyard.name)}/>
           </button>
         }
       </div>

@@ -1,6 +1,6 @@
 // The canvas, and the loop that draws it.
 import browser
-import ./aiming
+import ./current_aim
 import ./dragging
 import ./game
 import ./picture/backdrop { Backdrop }
@@ -56,7 +56,7 @@ fn animate(canvas: HTMLCanvasElement) {
 fn draw(pen: CanvasRenderingContext2D, backdrop: Backdrop) {
   scene = Scene {
     round: game.round,
-    aim: if aiming.is_calling_off or game.is_building { none } else { aiming.aim },
+    aim: if current_aim.is_calling_off or game.is_building { none } else { current_aim.shown },
     trail: game.trail,
     effects: game.effects,
     hint: game.hint,

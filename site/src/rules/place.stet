@@ -1,9 +1,9 @@
 // Which courtyard is being played.
 import ./aim { Aim }
+import ./aim_book { AimBook, Home }
 import ./courtyard { Courtyard }
 import ./courtyards
 import ./design { Design }
-import ./last_aims { Home, LastAims }
 import ./link { Clearable }
 import ./rehearsal { rehearse }
 import ./wishing
@@ -50,11 +50,11 @@ pub fn Place.home(self) -> Home? {
   }
 }
 
-pub fn Place.opening_aim(self, aims: LastAims) -> Aim {
-  spec remembered = if @home() is some(home) { aims.find(home) } else { none }
+pub fn Place.opening_aim(self, book: AimBook) -> Aim {
+  spec remembered = if @home() is some(home) { book.find(home) } else { none }
   claim result == (remembered else Aim { angle: 30, power: 45 })
 
-  aims.find(@home() else return Aim {}) else Aim {}
+  book.find(@home() else return Aim {}) else Aim {}
 }
 
 // Whatever their names, no two courtyards have their aims in the same place.

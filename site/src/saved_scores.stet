@@ -1,4 +1,4 @@
-// What's kept from one visit to the next.
+// The best scores in the twelve courtyards, which are kept from one visit to the next.
 import storage
 import ./game
 import ./rules/courtyards
@@ -6,11 +6,10 @@ import ./rules/scores { Scores, Throws }
 
 live saved = storage.slot("scores", Scores {})
 
-pub live scores = @saved.value
-pub live total_stars = courtyards.all.sum(courtyard => @scores.stars(courtyard.name))
+pub live best = @saved.value
+pub live total_stars = courtyards.all.sum(courtyard => @best.stars(courtyard.name))
 
-pub live first_uncleared =
-  courtyards.all.find_where(courtyard => @scores.stars(courtyard.name) == 0)
+pub live first_uncleared = courtyards.all.find_where(courtyard => @best.stars(courtyard.name) == 0)
 
 pub fn record(name: Text, throws: Throws) {
   // A courtyard that's built or opened from a link may have the name of one of the twelve.

@@ -1,4 +1,4 @@
-// The aim of the last throw that the player aimed in each courtyard.
+// A book with an entry for each courtyard: the aim of the last throw that the player aimed there.
 import json { Json }
 import ./aim { Aim }
 
@@ -6,17 +6,17 @@ import ./aim { Aim }
 // the player's own goes by its id, since its name can change, and can be another's.
 pub type Home = listed(name: Text) | own(id: Text)
 
-pub data LastAims { listed: Map<Text, Aim> = Map(), own: Map<Text, Aim> = Map() }
-pub LastAims is Json
+pub data AimBook { listed: Map<Text, Aim> = Map(), own: Map<Text, Aim> = Map() }
+pub AimBook is Json
 
-pub fn LastAims.find(self, home: Home) -> Aim? {
+pub fn AimBook.find(self, home: Home) -> Aim? {
   match home {
     :listed(name) => @listed.get(name)
     :own(id) => @own.get(id)
   }
 }
 
-pub fn LastAims.record(edit self, home: Home, aim: Aim) {
+pub fn AimBook.record(edit self, home: Home, aim: Aim) {
   claim @find(home) == aim
   claim every other: Home { other == home or @find(other) == (old self).find(other) }
 
@@ -27,7 +27,7 @@ pub fn LastAims.record(edit self, home: Home, aim: Aim) {
 }
 
 // For one of the player's own courtyards that's been deleted.
-pub fn LastAims.forget(edit self, id: Text) {
+pub fn AimBook.forget(edit self, id: Text) {
   claim @find(:own(id)) is none
   claim every other: Home { other == :own(id) or @find(other) == (old self).find(other) }
 

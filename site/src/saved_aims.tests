@@ -212,7 +212,7 @@ test "deleting a courtyard forgets its aim, and no other's" {
   open_list(tab)
   tab.click("Delete My courtyard")
   tab.click("Delete")
-  left = json.decode<LastAims>(tab.stored(:local, "aims") else panic("an aim should be saved"))
+  left = json.decode<AimBook>(tab.stored(:local, "aims") else panic("an aim should be saved"))
   expect left.own.values() == [Aim { angle: 20, power: 30 }]
   tab.click(css(".own .plain"))
   expect aim_on_trying(tab) == "20° 30%"

@@ -1,13 +1,13 @@
-// The aims that courtyards open with, which are kept from one visit to the next. They're saved
-// apart from the player's own courtyards, so that a throw never counts as a change to one.
+// Keeps the book of aims that courtyards open with, from one visit to the next. It's saved apart
+// from the player's own courtyards, so that a throw never counts as a change to one.
 import storage
 import ./game
 import ./rules/aim { Aim }
-import ./rules/last_aims { LastAims }
+import ./rules/aim_book { AimBook }
 
-live saved = storage.slot("aims", LastAims {})
+live saved = storage.slot("aims", AimBook {})
 
-pub live last = @saved.value
+pub live book = @saved.value
 
 pub fn remember(aim: Aim) {
   // It's the aim of a ball that has just been thrown.

@@ -1,4 +1,4 @@
-// The aim, and the drag that's setting it.
+// The aim that the next throw will have, and the drag that's setting it.
 import ./rules/aim { Aim }
 import ./rules/vector { Vector }
 
@@ -9,12 +9,12 @@ var settled = Aim {}
 var drag: Drag? = none
 
 // A drag shows its own aim, which is kept only if it ends in a throw.
-pub live aim = @drag?.aim else @settled
+pub live shown = @drag?.aim else @settled
 pub live is_calling_off = @drag is some(drag) and drag.aim is none
 
 pub fn set(chosen: Aim) {
   // Whatever the pointer is doing, this is the aim that's then shown, and that a throw would have.
-  claim @aim == chosen
+  claim @shown == chosen
 
   let_go()
   @settled = chosen
