@@ -4,7 +4,7 @@ import ./double_press { GuardedButton }
 import ./dragging
 import ./rules/limits { most_pebbles }
 import ./rules/piece { Piece, grid }
-import ./rules/supply { Kind, kind_of }
+import ./rules/supply { PieceKind, kind_of }
 import ./sharing { CopyLink }
 import ./trial
 import ./workshop
@@ -15,7 +15,7 @@ pub view Bench() {
       {workshop.refusal?.why else "Add pieces, and drag them into place."}
     </p>
     <div class="supply" role="group" aria-label="Add a piece">
-      for kind in Kind.all {
+      for kind in PieceKind.all {
         <button aria-label="Add a {kind.name}" on.click={workshop.add(kind)}>
           <Icon name={icons.plus}/>
           {kind.label}

@@ -10,15 +10,15 @@ import ./rules/grip { pulled }
 import ./rules/limits { Flaw }
 import ./rules/link { Challenge }
 import ./rules/piece { Piece }
-import ./rules/supply { Kind }
+import ./rules/supply { PieceKind }
 import ./trial
 
 // What Undo goes back to.
-data Step { design: Design, selected: Int? }
+data Snapshot { design: Design, selected: Int? }
 
 pub var id = ""
 var draft = Draft { started: Clock.now() }
-var history = undo.History<Step>.new(max_steps: Size.max_items())
+var history = undo.History<Snapshot>.new(max_steps: Size.max_items())
 
 // The selected piece's position among the design's.
 pub var selected: Int? = none
@@ -93,7 +93,7 @@ fn consider(change: Change) -> Design? {
 // Makes a change as one step, or says why not. Returns whether that changed anything.
 fn make(change: Change) -> Bool {
   dragging.let_go()
-  before = Step { design: @draft.design, selected: @selected }
+  before = Snapshot { design: @draft.design, selected: @selected }
   after = consider(change) else return false
   if after == before.design { return false }
   if not (@is_renaming and change is :rename(_)) { @history.record(before) }
@@ -109,15 +109,15 @@ fn keep(take changed: Design) {
 
 pub fn undo() {
   dragging.let_go()
-  var step = Step { design: @draft.design, selected: @selected }
-  if not @history.undo(edit step) { return }
+  var snapshot = Snapshot { design: @draft.design, selected: @selected }
+  if not @history.undo(edit snapshot) { return }
   @refusal = none
   @is_renaming = false
-  @selected = step.selected
-  keep(step.design)
+  @selected = snapshot.selected
+  keep(snapshot.design)
 }
 
-pub fn add(kind: Kind) {
+pub fn add(kind: PieceKind) {
   if make(:add(kind.new_piece(@draft.design))) { @selected = @draft.design.pieces.size - 1 }
 }
 

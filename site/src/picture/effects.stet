@@ -8,7 +8,7 @@ import ../rules/prize { Prize }
 import ../rules/vector { Vector, at }
 import ../rules/world { World }
 import ./pen { Pen, disc, faded, glow, in_world, line, placed, ring, toward }
-import ./pieces
+import ./prizes
 import ./stones
 
 const lasting_ticks = ticks_a_second * 4 / 5
@@ -86,6 +86,6 @@ fn draw_burst(pen: Pen, prize: Prize, age: F64) {
 
     pen.global_alpha = max(1.0 - 3.0 * age, 0.0)
     pen.scale(1.0 + spread, 1.0 + spread)
-    pieces.draw_emblem(pen, prize.world, 0.0)
+    prizes.draw_emblem(pen, prize.world, 0.0)
   })
 }

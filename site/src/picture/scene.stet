@@ -7,12 +7,13 @@ import ../rules/round { Round, returning_ticks }
 import ../rules/vector { Vector }
 import ../rules/world { World, height, width }
 import ./backdrop { Backdrop }
+import ./balls
 import ./effects { Effect }
 import ./lion { Pose }
 import ./paths
 import ./pen { Pen, in_world }
-import ./pieces
 import ./pool
+import ./prizes
 import ./spouts
 
 // All that a frame shows. There's no `aim` while a throw is being called off.
@@ -26,12 +27,12 @@ pub data Scene {
 
 pub fn Scene.draw(self, pen: Pen, backdrop: Backdrop) {
   // It draws two balls, and both are given the same place: the ball's own, until it sinks.
-  claim pieces.draw_ball.calls.size == 2
-  claim before pieces.draw_ball(_, position) {
-    every pieces.draw_ball(_, other) returned _ { identical(position, other) }
+  claim balls.draw.calls.size == 2
+  claim before balls.draw(_, position) {
+    every balls.draw(_, other) returned _ { identical(position, other) }
   }
 
-  claim before pieces.draw_ball(_, position) {
+  claim before balls.draw(_, position) {
     identical(position, @round.ball().position)
       or (@round.phase is :returning(flight, _) and flight.has_sunk)
   }
@@ -41,9 +42,9 @@ pub fn Scene.draw(self, pen: Pen, backdrop: Backdrop) {
   claim before pool.draw_blurs(_, bands, _, _) { identical(bands, @round.water.blurs()) }
 
   // The prizes that are drawn are the waiting ones, each once.
-  claim pieces.draw_prize.calls.size == @round.prizes.waiting.size
-  claim before pieces.draw_prize(_, prize, _) {
-    @round.prizes.waiting.get(pieces.draw_prize.calls.size) == prize
+  claim prizes.draw.calls.size == @round.prizes.waiting.size
+  claim before prizes.draw(_, prize, _) {
+    @round.prizes.waiting.get(prizes.draw.calls.size) == prize
   }
 
   sharpness = F64(pen.canvas.width) / width
@@ -75,7 +76,7 @@ pub fn Scene.draw(self, pen: Pen, backdrop: Backdrop) {
     if effect.event is not :hit(_) { effect.draw(pen, @round.ticks) }
   }
 
-  for prize in @round.prizes.waiting { pieces.draw_prize(pen, prize, seconds) }
+  for prize in @round.prizes.waiting { prizes.draw(pen, prize, seconds) }
   for world in World.all { in_world(pen, world, () => draw_ball(pen, @round)) }
   pool.draw_surface(pen, @round.water, seconds)
 }
@@ -108,7 +109,7 @@ fn draw_ball(pen: Pen, round: Round) {
   pen.begin_path()
   pen.rect(0, 0, width, height)
   pen.clip()
-  pieces.draw_ball(pen, position)
+  balls.draw(pen, position)
 }
 
 pub fn seconds_into(round: Round) -> F64 { F64(round.ticks) / F64(ticks_a_second) }

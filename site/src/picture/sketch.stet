@@ -7,7 +7,7 @@ import ../rules/vector { Vector }
 import ../rules/world { World }
 import ./paths
 import ./pen { Pen, disc, in_world, ring }
-import ./pieces
+import ./prizes
 import ./stones
 
 // `is_refused` is true while a drag asks for a place that breaks a limit. `pixel` is the size of a
@@ -30,7 +30,7 @@ pub fn Sketch.draw(self, pen: Pen, seconds: F64) {
     in_world(pen, world, () => paths.draw_tried_path(pen, world, @path, @pixel))
   }
 
-  for prize in @courtyard.prizes { pieces.draw_prize(pen, prize, seconds) }
+  for prize in @courtyard.prizes { prizes.draw(pen, prize, seconds) }
   if @selected is some(piece) {
     in_world(pen, piece.world, () => @draw_selection(pen, piece))
   }

@@ -42,11 +42,11 @@ const glimpse_past_a_bounce = ticks_a_second / 4
 // The start of the path that this aim would take if it were thrown now. It goes only a little past
 // the first bounce, and leaves the rest to the player.
 pub fn glimpse(round: Round, aim: Aim) -> List<Vector> {
-  var trial = copy round, path = List<Vector>(), length = longest_glimpse
-  if not trial.throw(aim) { return path }
-  while trial.is_flying() and path.size < length {
-    path.push(trial.ball().position)
-    if trial.tick().any(event => event is :hit(_) | :hit_wall(_, _) | :skipped(_)) {
+  var ahead = copy round, path = List<Vector>(), length = longest_glimpse
+  if not ahead.throw(aim) { return path }
+  while ahead.is_flying() and path.size < length {
+    path.push(ahead.ball().position)
+    if ahead.tick().any(event => event is :hit(_) | :hit_wall(_, _) | :skipped(_)) {
       length = min(length, path.size + glimpse_past_a_bounce)
     }
   }

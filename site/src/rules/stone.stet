@@ -3,18 +3,18 @@ import ./shape { Corners, Shape }
 import ./vector { Vector, at }
 import ./world { World }
 
-pub table Kind | springiness: F64 {
-  pillar       | 0.78
-  slab         | 0.5
-  gong         | 0.98
+pub table StoneKind | springiness: F64 {
+  pillar            | 0.78
+  slab              | 0.5
+  gong              | 0.98
 }
 
-pub data Stone { world: World, kind: Kind, shape: Shape }
+pub data Stone { world: World, kind: StoneKind, shape: Shape }
 
 const pillar_width = 40.0
 const slab_thickness = 20.0
 
-pub fn block(world: World, kind: Kind, low: Vector, high: Vector) -> Stone {
+pub fn block(world: World, kind: StoneKind, low: Vector, high: Vector) -> Stone {
   Stone { world, kind, shape: :polygon([low, at(high.x, low.y), high, at(low.x, high.y)]) }
 }
 

@@ -3,19 +3,19 @@ import ./design { Design }
 import ./limits { are_crowded }
 import ./piece { Piece }
 
-pub table Kind | label: Str {
-  pillar       | "Pillar"
-  ramp         | "Ramp"
-  gong         | "Gong"
-  sun          | "Sun"
-  moon         | "Moon"
+pub table PieceKind | label: Str {
+  pillar            | "Pillar"
+  ramp              | "Ramp"
+  gong              | "Gong"
+  sun               | "Sun"
+  moon              | "Moon"
 }
 
 // A prize can crowd only one of these places, so seven always leave room for an eighth.
 const places = [700, 800, 600, 900, 500, 1000, 400, 1100]
 
 // A new piece, in the first place that's free. Stones may overlap, so they can share one.
-pub fn Kind.new_piece(self, design: Design) -> Piece {
+pub fn PieceKind.new_piece(self, design: Design) -> Piece {
   free = places.first_where(x => {
     piece = @piece_at(x)
     not design.pieces.any(other => other == piece or are_crowded(other, piece))
@@ -24,7 +24,7 @@ pub fn Kind.new_piece(self, design: Design) -> Piece {
   @piece_at(free else places[0])
 }
 
-fn Kind.piece_at(self, x: Int) -> Piece {
+fn PieceKind.piece_at(self, x: Int) -> Piece {
   Piece {
     world: if self == :moon { :reflection } else { :courtyard },
     form: match self {
@@ -36,7 +36,7 @@ fn Kind.piece_at(self, x: Int) -> Piece {
   }
 }
 
-pub fn kind_of(piece: Piece) -> Kind {
+pub fn kind_of(piece: Piece) -> PieceKind {
   match piece.form {
     :pillar(_, _, _) => :pillar
     :ramp(_, _, _, _) => :ramp

@@ -1,10 +1,10 @@
 import ./limits { Flaw }
 
 test "a new piece is refused only when there are twelve stones or eight prizes" (
-  kinds: List<Kind>,
+  kinds: List<PieceKind>,
 ) {
   var design = Design {}, stones = 0, prizes = 0
-  for kind in kinds + List.filled(9, Kind.sun) + List.filled(13, Kind.ramp) {
+  for kind in kinds + List.filled(9, PieceKind.sun) + List.filled(13, PieceKind.ramp) {
     piece = kind.new_piece(design)
     expect kind_of(piece) == kind
     if kind is :sun | :moon { prizes += 1 } else { stones += 1 }

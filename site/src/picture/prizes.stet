@@ -1,32 +1,15 @@
-// Draws the ball and the prizes.
+// Draws the suns and the moons.
 import browser
 import math { tau }
-import ../rules/ball { radius }
 import ../rules/prize { Prize }
 import ../rules/vector { Vector }
 import ../rules/world { World }
-import ./pen { Pen, disc, fill_path, glow, isolated, placed, ring, stroke_path }
+import ./pen { Pen, disc, fill_path, glow, placed, ring, stroke_path }
 
-const ball_color = "#e3342f"
 const sun_color = "#ffc21f"
 const moon_color = "#f4f8ff"
 
-// The ball is the one thing that the pool reflects faithfully.
-pub fn draw_ball(pen: Pen, position: Vector) {
-  placed(pen, position, () => {
-    glow(pen, Vector {}, radius * 2.4, "#ff7a5c", 0.45)
-    disc(pen, Vector {}, radius, ball_color)
-    isolated(pen, () => {
-      // It turns as though it had rolled here.
-      pen.rotate(-position.x / radius / 3.0)
-      stroke_path(pen, "M-7 10Q-1 0-7-10M7 10Q1 0 7-10", 2.2, "#fff3d6")
-    })
-
-    ring(pen, Vector {}, radius - 0.5, 1.5, "#6b1512")
-  })
-}
-
-pub fn draw_prize(pen: Pen, prize: Prize, seconds: F64) {
+pub fn draw(pen: Pen, prize: Prize, seconds: F64) {
   placed(pen, prize.world.show(prize.position()), () => {
     draw_emblem(pen, prize.world, seconds + F64(prize.x))
   })
