@@ -6,12 +6,25 @@ pub const most_pebbles = 2
 const most_stones = 12
 const most_prizes = 8
 const longest_name = 30
-const least_prize_gap = 50
 
 // Stones keep clear of the lion, and inside the walls and the roof.
 const left_edge = 260
 const right_edge = 1200
 const roof = 380
+
+// A pillar is placed by its middle, and a ramp is measured across.
+const half_a_pillar = 20
+const shortest_pillar = 40
+const shortest_ramp = 60
+const least_gong_radius = 30
+const most_gong_radius = 80
+
+// Where a prize may be centered.
+const least_prize_x = 280
+const most_prize_x = 1170
+const least_prize_height = 30
+const most_prize_height = 350
+const least_prize_gap = 50
 
 pub table Flaw    | why: Str {
   too_many_stones | "A courtyard can have at most twelve stones."
@@ -78,7 +91,9 @@ pub fn flaw_in(name: Str, pieces: [Piece], pebbles: Int) -> Flaw? {
   }
 
   prove every piece in pieces {
-    if piece.form is :prize(x, height) { 280 <= x <= 1170 and 30 <= height <= 350 }
+    if piece.form is :prize(x, height) {
+      least_prize_x <= x <= most_prize_x and least_prize_height <= height <= most_prize_height
+    }
   }
 
   for i, piece in pieces {
@@ -94,13 +109,13 @@ fn flaw_in_form(form: Form) -> Flaw? {
   if form.numbers().any(number => number % grid != 0) { return :off_the_grid }
   match form {
     :pillar(x, bottom, top) => {
-      if x < left_edge + 20 { return :near_the_lion }
-      if x > right_edge - 20 or bottom < 0 or top > roof { return :outside_world }
-      if top < 40 or bottom > top - 40 { return :short_pillar }
+      if x < left_edge + half_a_pillar { return :near_the_lion }
+      if x > right_edge - half_a_pillar or bottom < 0 or top > roof { return :outside_world }
+      if top < shortest_pillar or bottom > top - shortest_pillar { return :short_pillar }
     }
     :ramp(left_x, left_height, right_x, right_height) => {
       if left_x < left_edge { return :near_the_lion }
-      if right_x < left_edge or left_x > right_x - 60 { return :short_ramp }
+      if right_x < left_edge or left_x > right_x - shortest_ramp { return :short_ramp }
 
       // Its underside counts too, and juts out past an end if it slopes.
       for corner in ramp_corners(spot(left_x, left_height), spot(right_x, right_height)) {
@@ -111,13 +126,16 @@ fn flaw_in_form(form: Form) -> Flaw? {
       }
     }
     :gong(x, height, radius) => {
-      if not (30 <= radius <= 80) { return :gong_size }
+      if not (least_gong_radius <= radius <= most_gong_radius) { return :gong_size }
       if x < left_edge + radius { return :near_the_lion }
       if x > right_edge - radius or not (radius <= height <= roof - radius) {
         return :outside_world
       }
     }
-    :prize(x, height) => if not (280 <= x <= 1170 and 30 <= height <= 350) { return :prize_place }
+    :prize(x, height) => {
+      if not (least_prize_x <= x <= most_prize_x) { return :prize_place }
+      if not (least_prize_height <= height <= most_prize_height) { return :prize_place }
+    }
   }
 
   none
