@@ -87,6 +87,8 @@ pub fn start_over() {
 
 // Ends the round that's being played, while `place` is still that round's, and begins this one.
 fn begin(take round: Round) {
+  claim identical(@round, round)
+
   show_verdict.stop()
   pointer.let_go()
   trial.keep_path()

@@ -141,6 +141,12 @@ fn knock_about(start: Ball, take ball: Ball, stones: [Stone], water: Water) -> K
 
 // A pinched ball goes back to where the tick began, and stops or turns back there.
 fn Knocks.turn_back_if_pinched(edit self, start: Vector) {
+  claim if old @pinch is none {
+    identical(self, old self)
+  } else {
+    identical(@ball.position, start)
+  }
+
   Touch { stone, contact } = @pinch else return
   speed = @ball.back_off(start, stone.kind.springiness)
   @events.push(:hit(Hit { stone, point: contact.point, speed }))
